@@ -1,0 +1,19 @@
+# Notes
+
+## Open questions about the spec
+- **What makes a week the least risky?** Here it's the fewest expected days of shortfall with the unit out, which is the sum of the window's daily chances (the loss of load expectation). A tie goes to the least expected missing power, and then to the earliest window. The lowest worst day, or the least risk added, could pick another of the permitted windows.
+- **What's the risk limit?** The spec gives no figure, so each request has to state one. It limits each day's shortfall chance, and a chance exactly at the limit is within it.
+- **Does a requested outage have to be whole weeks?** Here it does, from a Monday to a Sunday. Planned outages may begin and end on any day, so a week in which one does has a table for each of its parts.
+- **Is expected missing power an average over all outcomes?** Here it is, with 0 for those that have enough. It's in megawatts at the day's peak, since peaks alone can't give megawatt-hours.
+
+## Rules that must always hold
+1. Every capacity table totals exactly one.
+2. The figures are exact: the same as going through every way that the units could run, with nothing rounded before it's printed.
+3. Capacity exactly equal to demand counts as enough.
+4. A unit under maintenance contributes nothing.
+5. A request is approved only if every day of its window has a forecast, and stays within the risk limit with the unit out.
+6. If any window is permitted, the request is approved, and no permitted window is less risky than the one chosen.
+7. A printed risk is never less than the true one.
+
+## Other rules
+- Units fail independently of each other, and a forecast peak is taken as certain.
