@@ -1,0 +1,106 @@
+// Reads the dispatcher's CSV files. Anything doubtful is refused, since a row that was misread or
+// skipped could get a dangerous outage approved.
+import csv
+import time { Date }
+import unicode
+import ./fleet { Period, Unit, find_unit }
+import ./quantities { Kilowatts, Percent, percent_text, read_megawatts, read_percent }
+import ./supply { Odds, Supply }
+
+// The message begins with the line, if the mistake is on one.
+pub data Mistake { message: Text }
+
+const unit_columns: List<Text> = [
+  "unit", "capacity_mw", "partial_mw", "full_percent", "partial_percent", "out_percent",
+]
+
+const outage_columns: List<Text> = ["unit", "first_day", "last_day"]
+
+// Reads units.csv.
+pub fn read_units(text: Str) -> List<Unit> {
+  var units = List<Unit>(), installed = 0
+  for line in read_lines(text, unit_columns) {
+    name = line.cell("unit")
+    if name.is_empty() { fail line.mistake("the unit has no name") }
+    if find_unit(units, name) is not none { fail line.mistake("{name} is listed twice") }
+    supply = line.supply()
+    installed = installed.checked_add(supply.full_power)
+      else fail line.mistake("the total capacity is too large to count in kilowatts")
+    units.push(Unit { name, supply })
+  }
+
+  if units.is_empty() { fail Mistake { message: "there are no units" } }
+  units
+}
+
+// Reads outages.csv, and returns the units with their outages.
+pub fn with_outages(take units: List<Unit>, text: Str) -> List<Unit> {
+  for line in read_lines(text, outage_columns) {
+    name = line.cell("unit")
+    at = find_unit(units, name) else fail line.mistake("no unit is named \"{name}\"")
+    outage = Period { first: line.date("first_day"), last: line.date("last_day") }
+    if outage.last < outage.first { fail line.mistake("last_day is before first_day") }
+    units[at].outages.push(outage)
+  }
+
+  units
+}
+
+// One row of a file, with its cells by column name.
+type Line { number: Int, cells: Map<Text, Text> }
+
+// The file has to have these columns, in any order, and may have others.
+fn read_lines(text: Str, columns: [Text]) -> List<Line> {
+  var lines = List<Line>()
+  {
+    var reader = csv.named_reader(text, ',')
+    reader.rename_columns(name => name.trim().lower_ascii())
+    if columns.first_where(column => not reader.names.has(column)) is some(absent) {
+      fail Mistake { message: "the header has no column named {absent}" }
+    }
+
+    while reader.next() {
+      // A spreadsheet saves an empty row as a line of commas.
+      if reader.row.all(cell => cell.is_blank()) { continue }
+      var cells = Map<Text, Text>()
+      for at, name in reader.names { cells[name] = unicode.trim(reader.row[at]) }
+      lines.push(Line { number: reader.line, cells })
+    }
+  } catch csv.ParseError(e) {
+    fail Mistake { message: "line {e.line}: {e.kind.message()}" }
+  }
+
+  lines
+}
+
+fn Line.mistake(self, message: Str) -> Mistake { Mistake { message: "line {@number}: {message}" } }
+
+fn Line.cell(self, column: Str) -> Str {
+  @cells.get(column) else panic("read_lines was told of every column that's used")
+}
+
+fn Line.power(self, column: Str) -> Kilowatts {
+  read_megawatts(@cell(column))
+    else fail @mistake("{column} has to be 0 or more megawatts, with at most 3 decimal places")
+}
+
+fn Line.percent(self, column: Str) -> Percent {
+  read_percent(@cell(column))
+    else fail @mistake("{column} has to be from 0 to 100, with at most 16 decimal places")
+}
+
+fn Line.date(self, column: Str) -> Date {
+  Date.read(@cell(column)) else fail @mistake("{column} has to be a date, such as 2027-03-31")
+}
+
+fn Line.supply(self) -> Supply {
+  full_power = @power("capacity_mw")
+  partial_power = @power("partial_mw")
+  if partial_power > full_power { fail @mistake("partial_mw is more than capacity_mw") }
+
+  (full, partial, out) =
+    (@percent("full_percent"), @percent("partial_percent"), @percent("out_percent"))
+  odds = Odds.from_percents(full, partial, out)
+    else fail @mistake("the three chances total {percent_text(full + partial + out)}, not 100%")
+  Supply { full_power, partial_power, odds }
+}

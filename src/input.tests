@@ -1,0 +1,66 @@
+import ./helpers { date, outages_header, units_header }
+
+fn units_mistake(rows: Str) -> Text {
+  _ = read_units(units_header + rows) catch e { return e.message }
+  "accepted"
+}
+
+fn koradi() -> List<Unit> { read_units(units_header + "Koradi 8,660,400,90,6,4\n") }
+
+fn outages_mistake(rows: Str) -> Text {
+  _ = with_outages(koradi(), outages_header + rows) catch e { return e.message }
+  "accepted"
+}
+
+test "units are read as a spreadsheet saves them" {
+  header = "\u{feff}Owner, Unit ,Capacity_MW,out_percent,partial_percent,full_percent,partial_mw"
+  supply = Supply {
+    full_power: 67_500,
+    partial_power: 40_000,
+    odds: Odds { full: 45, partial: 3, out: 2, scale: 50 },
+  }
+
+  expect read_units("{header}\r\nState,\"कोयना, 1\", 67.5 ,4%,6%,90%,40\r\n,,,,,,\r\n")
+    == [Unit { name: "कोयना, 1", supply }]
+}
+
+test "a mistake in the units is refused, with its line" {
+  expect units_mistake("") == "there are no units"
+  expect units_mistake(" ,10,5,90,6,4") == "line 2: the unit has no name"
+  expect units_mistake("A,10,5,90,6,4\n\na,10,5,90,6,4") == "line 4: a is listed twice"
+  expect units_mistake("A,10,10.001,90,6,4") == "line 2: partial_mw is more than capacity_mw"
+  expect units_mistake("A,10,5,0.9,0.06,0.04") == "line 2: the three chances total 1%, not 100%"
+  expect units_mistake("A,10,5,100,100,100") == "line 2: the three chances total 300%, not 100%"
+  expect units_mistake("A,{each("-10", "", "10.0001")},0,90,6,4")
+    == "line 2: capacity_mw has to be 0 or more megawatts, with at most 3 decimal places"
+  expect units_mistake("A,10,5,100,-4,4")
+    == "line 2: partial_percent has to be from 0 to 100, with at most 16 decimal places"
+  expect units_mistake("A,9e15,0,100,0,0\nB,9e15,0,100,0,0")
+    == "line 3: the total capacity is too large to count in kilowatts"
+  expect units_mistake("A,1,200,5,90,6,4")
+    == "line 2: a row has a different number of cells than the header"
+  expect read_units("") fails Mistake { message: "the header has no column named unit" }
+}
+
+test "an outage covers its first and last days, and the unit then gives nothing" {
+  rows = "koradi 8,2027-02-27,2027-03-02\nKoradi 8,2027-03-01,2027-03-01\n"
+  unit = with_outages(koradi(), outages_header + rows)[0]
+  expect unit.supply_on(date(each("2027-02-26", "2027-03-03"))) == unit.supply
+  expect unit.supply_on(date(each("2027-02-27", "2027-03-01", "2027-03-02"))).odds
+    == Odds { full: 0, partial: 0, out: 50, scale: 50 }
+}
+
+test "a mistake in the outages is refused, with its line" {
+  expect outages_mistake("") == "accepted"
+  expect outages_mistake("Koradi 9,2027-03-01,2027-03-07") == `line 2: no unit is named "Koradi 9"`
+  expect outages_mistake("Koradi 8,2027-03-02,2027-03-01") == "line 2: last_day is before first_day"
+  expect outages_mistake("Koradi 8,2027-02-01,{each("2027-02-29", "01/03/2027", "")}")
+    == "line 2: last_day has to be a date, such as 2027-03-31"
+}
+
+test "a damaged file is read or refused, and never crashes" (position: u8, byte: Ascii?) {
+  var bytes = concat([units_header, "A,67.5,40,90%,6,4\n\"B\",10,0,100,0,0\n"])
+  at = Int(position) % bytes.size
+  if byte is some(changed) { bytes[at] = changed } else { bytes.truncate(at) }
+  _ = read_units(bytes.utf8_lossy()) catch _ { return }
+}
