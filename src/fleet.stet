@@ -22,6 +22,12 @@ pub Period is Shown {
   }
 }
 
+// A week runs from Monday to Sunday, unless the calendar begins or ends first.
+pub fn week_of(date: Date) -> Period {
+  sunday = date.plus_days(7 - date.weekday()) else Date { year: 9999, month: 12, day: 31 }
+  Period { first: date.monday(), last: sunday }
+}
+
 pub data Unit { name: Text, supply: Supply, outages: List<Period> = [] }
 
 pub fn Unit.is_out_on(self, date: Date) -> Bool { @outages.any(outage => outage.has(date)) }

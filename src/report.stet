@@ -1,0 +1,56 @@
+// Lays out what each command prints.
+import big { Integer }
+import printf
+import time { Date }
+import unicode
+import ./capacity { Table }
+import ./figures { Precision, chance_text }
+import ./fleet { Period, Unit, supplies_on }
+import ./quantities { megawatts_text }
+
+// A week has one table, unless an outage begins or ends partway through it.
+pub fn week_tables(units: [Unit], date: Date, precision: Precision) -> Text {
+  dates = fleet.week_of(date).dates()
+  dates
+    .chunks_by(day => names_out_on(units, day))
+    .map(
+      days => capacity_table(units, Period { first: days[0], last: days[days.size - 1] }, precision)
+    )
+    .join("\n")
+}
+
+fn capacity_table(units: [Unit], period: Period, precision: Precision) -> Text {
+  combined = Table.of(supplies_on(units, period.first))
+  var lines: List<List<Text>> = [["Available MW", "Chance", "Chance of less"]]
+  var total = Integer.from_int(0)
+  for row in combined.rows {
+    lines.push([
+      megawatts_text(row.power),
+      chance_text(row.weight, combined.denominator, precision),
+      chance_text(total, combined.denominator, precision),
+    ])
+    total = total.add(row.weight)
+  }
+
+  lines.push(["Total", chance_text(total, combined.denominator, precision)])
+  heading(units, period)
+    + unicode.format_table(lines, [:right, figure_side(precision), figure_side(precision)])
+}
+
+// Exact figures differ in length, and may be hundreds of digits long.
+fn figure_side(precision: Precision) -> unicode.Align {
+  match precision {
+    :rounded_up => :right
+    :exact => :left
+  }
+}
+
+fn heading(units: [Unit], period: Period) -> Text {
+  names = names_out_on(units, period.first)
+  list = if names.is_empty() { "none" } else { printf.replace_control_chars(names.join(", ")) }
+  "{period}, under maintenance: {list}\n"
+}
+
+fn names_out_on(units: [Unit], date: Date) -> List<Text> {
+  units.filter(unit => unit.is_out_on(date)).map(unit => unit.name)
+}
