@@ -4,6 +4,7 @@ import csv
 import time { Date }
 import unicode
 import ./fleet { Period, Unit, find_unit }
+import ./forecast { Peak }
 import ./quantities { Kilowatts, Percent, percent_text, read_megawatts, read_percent }
 import ./supply { Odds, Supply }
 
@@ -15,6 +16,7 @@ const unit_columns: List<Text> = [
 ]
 
 const outage_columns: List<Text> = ["unit", "first_day", "last_day"]
+const peak_columns: List<Text> = ["date", "peak_mw"]
 
 // Reads units.csv.
 pub fn read_units(text: Str) -> List<Unit> {
@@ -44,6 +46,19 @@ pub fn with_outages(take units: List<Unit>, text: Str) -> List<Unit> {
   }
 
   units
+}
+
+// Reads peaks.csv, and returns its days in order.
+pub fn read_peaks(text: Str) -> List<Peak> {
+  var peaks = List<Peak>(), seen = Set<Date>()
+  for line in read_lines(text, peak_columns) {
+    peak = Peak { date: line.date("date"), demand: line.power("peak_mw") }
+    if not seen.add(peak.date) { fail line.mistake("{peak.date} is listed twice") }
+    peaks.push(peak)
+  }
+
+  if peaks.is_empty() { fail Mistake { message: "there are no days" } }
+  peaks.sorted_by(peak => peak.date)
 }
 
 // One row of a file, with its cells by column name.

@@ -1,4 +1,4 @@
-import ./helpers { date, outages_header, units_header }
+import ./helpers { date, outages_header, peaks_header, units_header }
 
 fn units_mistake(rows: Str) -> Text {
   _ = read_units(units_header + rows) catch e { return e.message }
@@ -56,6 +56,18 @@ test "a mistake in the outages is refused, with its line" {
   expect outages_mistake("Koradi 8,2027-03-02,2027-03-01") == "line 2: last_day is before first_day"
   expect outages_mistake("Koradi 8,2027-02-01,{each("2027-02-29", "01/03/2027", "")}")
     == "line 2: last_day has to be a date, such as 2027-03-31"
+}
+
+test "peaks may come in any order, but a day may have only one" {
+  expect read_peaks(peaks_header + "2027-03-09,10.5\n2027-03-01,0\n") == [
+    Peak { date: date("2027-03-01"), demand: 0 },
+    Peak { date: date("2027-03-09"), demand: 10_500 },
+  ]
+  expect read_peaks(peaks_header + "2027-03-01,10\n2027-03-01,10\n") fails Mistake {
+    message: "line 3: 2027-03-01 is listed twice",
+  }
+
+  expect read_peaks(peaks_header) fails Mistake { message: "there are no days" }
 }
 
 test "a damaged file is read or refused, and never crashes" (position: u8, byte: Ascii?) {

@@ -5,10 +5,12 @@ import system
 import time { Date }
 import ./figures { Precision }
 import ./fleet { Unit }
+import ./forecast { Peak }
 import ./input
 import ./report
 
-// Works out the chance of a generation shortfall. FOLDER holds units.csv and outages.csv.
+// Works out the chance of a generation shortfall. FOLDER holds units.csv, outages.csv and
+// peaks.csv.
 data Options {
   exact: Bool,  // print every digit, instead of rounding up
   command: Command,
@@ -16,6 +18,7 @@ data Options {
 
 type Command =
   | capacity(folder: cli.File, date: Date)  // print the capacity table for the week that has DATE
+  | days(folder: cli.File)  // print each day's shortfall chance and expected missing power
 
 Options is cli.Cli { command as "COMMAND" }
 
@@ -32,10 +35,16 @@ fn read_fleet(folder: Path) -> List<Unit> {
   read_file(folder, "outages.csv", text => input.with_outages(units, text))
 }
 
+fn read_forecast(folder: Path) -> List<Peak> { read_file(folder, "peaks.csv", input.read_peaks) }
+
 fn run(options: Options) -> Text {
   precision: Precision = if options.exact { :exact } else { :rounded_up }
   match options.command {
     :capacity(folder, date) => report.week_tables(read_fleet(folder.path()), date, precision)
+    :days(folder) => {
+      units = read_fleet(folder.path())
+      report.daily_risks(units, forecast.assess(units, read_forecast(folder.path())), precision)
+    }
   }
 }
 

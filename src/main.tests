@@ -1,6 +1,6 @@
 // These tests run the real main on a simulated machine. The figures were worked out by hand.
 import server/scenarios { CommandResult, run_command, write_file }
-import ./helpers { outages_header, units_header }
+import ./helpers { outages_header, peaks_header, units_header }
 
 // March 1, 2027 is a Monday.
 fn with_tool(scene: fn()) {
@@ -62,6 +62,36 @@ test "the weeks at the ends of the calendar are cut short" with scenarios {
   with_tool(() => {
     expect run_command("capacity grid 9999-12-31").stdout.starts_with("9999-12-27 to 9999-12-31,")
     expect run_command("capacity grid 0000-01-01").stdout.starts_with("0000-01-01 to 0000-01-02,")
+  })
+}
+
+test "days prints each day's risk, from the table that's in force" with scenarios {
+  with_tool(() => {
+    peaks = "2027-03-06,100\n2027-03-07,100.001\n2027-03-12,151\n2027-03-13,50\n2027-03-15,0\n"
+    write_file("grid/peaks.csv", peaks_header + peaks)
+    expect run_command("days grid") == CommandResult {
+      stdout: """
+        2027-03-06 to 2027-03-07, under maintenance: none
+        Date        Peak MW  Shortfall chance  Expected missing MW
+        2027-03-06      100         4.120000%                2.100
+        2027-03-07  100.001        11.800000%                2.101
+
+        2027-03-12, under maintenance: none
+        Date        Peak MW  Shortfall chance  Expected missing MW
+        2027-03-12      151       100.000000%                9.000
+
+        2027-03-13, under maintenance: Coal
+        Date        Peak MW  Shortfall chance  Expected missing MW
+        2027-03-13       50         2.000000%                1.000
+
+        2027-03-15, under maintenance: none
+        Date        Peak MW  Shortfall chance  Expected missing MW
+        2027-03-15        0         0.000000%                0.000
+
+        Expected days of shortfall: 1.17920000 of 5
+
+        """,
+    }
   })
 }
 

@@ -4,8 +4,9 @@ import printf
 import time { Date }
 import unicode
 import ./capacity { Table }
-import ./figures { Precision, chance_text }
+import ./figures { Precision, chance_text, decimal_text, expected_power_text }
 import ./fleet { Period, Unit, supplies_on }
+import ./forecast { Day, Outlook }
 import ./quantities { megawatts_text }
 
 // A week has one table, unless an outage begins or ends partway through it.
@@ -35,6 +36,36 @@ fn capacity_table(units: [Unit], period: Period, precision: Precision) -> Text {
   lines.push(["Total", chance_text(total, combined.denominator, precision)])
   heading(units, period)
     + unicode.format_table(lines, [:right, figure_side(precision), figure_side(precision)])
+}
+
+// Lists the days under a heading for each of the tables that they come from.
+pub fn daily_risks(units: [Unit], outlook: Outlook, precision: Precision) -> Text {
+  var sections = List<Text>()
+  for days in outlook.days.chunks_by(
+    day => (day.peak.date.monday(), names_out_on(units, day.peak.date))
+  ) {
+    period = Period { first: days[0].peak.date, last: days[days.size - 1].peak.date }
+    sections.push(heading(units, period) + day_lines(days, outlook.denominator, precision))
+  }
+
+  expected_days =
+    decimal_text(forecast.total_risk(outlook.days).shortfall, outlook.denominator, 8, precision)
+  sections.push("Expected days of shortfall: {expected_days} of {outlook.days.size}\n")
+  sections.join("\n")
+}
+
+fn day_lines(days: [Day], denominator: Integer, precision: Precision) -> Text {
+  var lines: List<List<Text>> = [["Date", "Peak MW", "Shortfall chance", "Expected missing MW"]]
+  for day in days {
+    lines.push([
+      "{day.peak.date}",
+      megawatts_text(day.peak.demand),
+      chance_text(day.risk.shortfall, denominator, precision),
+      expected_power_text(day.risk.missing, denominator, precision),
+    ])
+  }
+
+  unicode.format_table(lines, [:left, :right, figure_side(precision), figure_side(precision)])
 }
 
 // Exact figures differ in length, and may be hundreds of digits long.

@@ -1,0 +1,28 @@
+import ./helpers { outages_header, units_header }
+import ./input
+import ./model { DayIndex, Station }
+
+type Fives = Int where 0 <= it <= 40
+
+// The days may be in any order, repeated or far apart.
+test "each day's risk agrees with a list of every outcome" (
+  one: Station,
+  more: List<Station>,
+  drawn: List<(DayIndex, Fives)>,
+) {
+  stations = [one] + more.first_items(model.most_stations - 1)
+  units = input.with_outages(
+    input.read_units(units_header + model.unit_rows(stations)),
+    outages_header + model.outage_rows(stations),
+  )
+  peaks = drawn.map(((day, fives)) => Peak { date: model.date_of(day), demand: 5000 * fives })
+  outlook = assess(units, peaks)
+
+  expect outlook.days.map(day => day.peak) == peaks
+  for at, (day, fives) in drawn {
+    (chance, missing) = model.risk_on(stations, day, 5 * fives)
+    risk = outlook.days[at].risk
+    expect risk.shortfall.mul_int(model.certain) == outlook.denominator.mul_int(chance)
+    expect risk.missing.mul_int(model.certain) == outlook.denominator.mul_int(1000 * missing)
+  }
+}

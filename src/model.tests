@@ -1,0 +1,80 @@
+// A slow model, written from the spec. It lists every outcome, and calls none of the program's
+// code.
+import time { Date }
+
+// A few sizes and chances, so that ties are common, and a peak often equals what's available.
+type Size10 = Int where 0 <= it <= 3
+type Quarters = Int where 0 <= it <= 4
+pub type DayIndex = Int where 0 <= it < 28
+type Length = Int where 1 <= it <= 9
+
+pub data Station {
+  partial_tens: Size10,
+  extra_tens: Size10,
+  out_quarters: Quarters,
+  partial_quarters: Quarters,
+  outages: [(DayIndex, Length)?; 2],
+}
+
+// Day 0 is a Monday.
+pub fn date_of(day: Int) -> Date {
+  Date { year: 2027, month: 2, day: 15 }.plus_days(day) else panic("it's in 2027")
+}
+
+// The megawatts and the chance, in quarters, of running fully, partly and not at all.
+pub fn Station.states(self) -> [(Int, Int); 3] {
+  partial = min(@partial_quarters, 4 - @out_quarters)
+  [
+    (10 * (@partial_tens + @extra_tens), 4 - @out_quarters - partial),
+    (10 * @partial_tens, partial),
+    (0, @out_quarters),
+  ]
+}
+
+pub fn Station.is_away(self, day: Int) -> Bool {
+  @outages.any(outage => outage is some((first, length)) and first <= day < first + length)
+}
+
+// Four stations' quarters make 256ths.
+pub const most_stations = 4
+pub const certain = 256
+
+// Returns the chance of a shortfall and the expected missing megawatts, both in 256ths.
+pub fn risk_on(stations: [Station], day: Int, peak: Int) -> (Int, Int) {
+  var outcomes: List<(Int, Int)> = [(0, certain)]
+  for station in stations {
+    if station.is_away(day) { continue }
+    outcomes = outcomes.flat_map(
+      ((power, chance)) => station.states()
+        .map(((more, quarters)) => (power + more, chance * quarters / 4))
+    )
+  }
+
+  short = outcomes.filter(outcome => outcome.0 < peak)
+  (short.sum(outcome => outcome.1), short.sum(((power, chance)) => (peak - power) * chance))
+}
+
+// The rows of units.csv. The stations are named U0, U1 and so on.
+pub fn unit_rows(stations: [Station]) -> Text {
+  var rows = ""
+  for at, station in stations {
+    [full, partial, out] = station.states()
+    rows.add("U{at},{full.0},{partial.0},{25 * full.1},{25 * partial.1},{25 * out.1}\n")
+  }
+
+  rows
+}
+
+// The rows of outages.csv.
+pub fn outage_rows(stations: [Station]) -> Text {
+  var rows = ""
+  for at, station in stations {
+    for outage in station.outages {
+      if outage is some((first, length)) {
+        rows.add("U{at},{date_of(first)},{date_of(first + length - 1)}\n")
+      }
+    }
+  }
+
+  rows
+}
