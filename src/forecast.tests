@@ -1,5 +1,4 @@
-import ./helpers { outages_header, units_header }
-import ./input
+import ./helpers { units_of }
 import ./model { DayIndex, Station }
 
 type Fives = Int where 0 <= it <= 40
@@ -11,10 +10,7 @@ test "each day's risk agrees with a list of every outcome" (
   drawn: List<(DayIndex, Fives)>,
 ) {
   stations = [one] + more.first_items(model.most_stations - 1)
-  units = input.with_outages(
-    input.read_units(units_header + model.unit_rows(stations)),
-    outages_header + model.outage_rows(stations),
-  )
+  units = units_of(stations)
   peaks = drawn.map(((day, fives)) => Peak { date: model.date_of(day), demand: 5000 * fives })
   outlook = assess(units, peaks)
 

@@ -1,7 +1,15 @@
 import time { Date }
+import ./fleet { Unit }
+import ./input
+import ./model { Station }
 
 pub const units_header = "unit,capacity_mw,partial_mw,full_percent,partial_percent,out_percent\n"
 pub const outages_header = "unit,first_day,last_day\n"
 pub const peaks_header = "date,peak_mw\n"
 
 pub fn date(text: Str) -> Date { Date.read(text) else panic("the test has a bad date") }
+
+pub fn units_of(stations: [Station]) -> List<Unit> {
+  units = input.read_units(units_header + model.unit_rows(stations))
+  input.with_outages(units, outages_header + model.outage_rows(stations))
+}

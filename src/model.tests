@@ -78,3 +78,32 @@ pub fn outage_rows(stations: [Station]) -> Text {
 
   rows
 }
+
+// Returns the first day of the best window for taking out `asking`. `peaks` has a peak or none for
+// each day from day 0, and `limit` is in 256ths.
+pub fn best_start(
+  asking: Station,
+  others: [Station],
+  peaks: [Int?],
+  weeks: Int,
+  limit: Int,
+) -> Int? {
+  var permitted = List<(Int, Int, Int)>()
+  for start in 0..peaks.size by 7 {
+    var is_safe = true, chances = 0, missing = 0
+    for day in start..start + 7 * weeks {
+      if day < peaks.size and peaks[day] is some(peak) and not asking.is_away(day) {
+        risk = risk_on(others, day, peak)
+        if risk.0 > limit { is_safe = false }
+        chances += risk.0
+        missing += risk.1
+      } else {
+        is_safe = false
+      }
+    }
+
+    if is_safe { permitted.push((chances, missing, start)) }
+  }
+
+  permitted.sorted().first().map(best => best.2)
+}

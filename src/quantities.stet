@@ -9,6 +9,9 @@ type Megawatts = Decimal(3)
 pub type Percentage = Decimal(16)
 pub type Percent = Percentage where 0 <= it <= 100
 
+// The `units` of a Percent that stands for certainty.
+pub const hundred_percent = Percent(100).units
+
 // Reads a power such as "67.5".
 pub fn read_megawatts(text: Str) -> Kilowatts? {
   megawatts = try Megawatts.read(text)

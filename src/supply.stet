@@ -1,5 +1,5 @@
 // What one unit may give on a day, and how likely each amount is.
-import ./quantities { Kilowatts, Percent }
+import ./quantities { Kilowatts, Percent, hundred_percent }
 
 type Weight = Int where it >= 0
 
@@ -9,8 +9,6 @@ pub data Odds { full: Weight, partial: Weight, out: Weight, scale: Int }
 
 pub data Supply { full_power: Kilowatts, partial_power: Kilowatts, odds: Odds }
   where partial_power <= full_power
-
-const hundred_percent = Percent(100).units
 
 // Returns none unless the chances total exactly 100%.
 pub fn Odds.from_percents(full: Percent, partial: Percent, out: Percent) -> Odds? {

@@ -1,0 +1,111 @@
+import ./helpers { date, outages_header, units_header, units_of }
+import ./input
+import ./model { DayIndex, Station, date_of }
+
+const any_time = Period {
+  first: Date { year: 0, month: 1, day: 1 },
+  last: Date { year: 9999, month: 12, day: 31 },
+}
+
+// With Gas out, the shortfall chance is 4% up to 50 MW, 10% up to 100 MW, and certain above that.
+fn ask_for_gas(peaks: [Peak], request: Request, outages: Str = "") -> Decision {
+  units = input.read_units(units_header + "Gas,500,0,100,0,0\nCoal,100,50,90,6,4\n")
+  planned = input.with_outages(units, outages_header + outages)
+  decide(planned, 0, peaks, request)
+}
+
+// The forecast begins on Monday, February 15.
+fn forecast_of(weeks: [[Int; 7]]) -> List<Peak> {
+  List.filled_by(7 * weeks.size, day => Peak {
+    date: date_of(day),
+    demand: 1000 * weeks[day / 7][day % 7],
+  })
+}
+
+fn one_week(limit: Percent) -> Request { Request { weeks: 1, allowed: any_time, limit } }
+fn Decision.start(self) -> Date? { @approved?.period.first }
+fn Decision.verdicts(self) -> List<Verdict> { @windows.map(window => window.verdict) }
+
+test "a chance exactly at the limit is within it, and the least bit more isn't" {
+  peaks = forecast_of([[100; 7]])
+  expect ask_for_gas(peaks, one_week(10)).start() == date("2027-02-15")
+  expect ask_for_gas(peaks, one_week(9.9999999999999999)).approved is none
+}
+
+test "one bad day rules out a week that's otherwise the safest" {
+  bad_day = each(0..7)
+  var quiet = [0; 7]
+  quiet[bad_day] = 51
+  decision = ask_for_gas(forecast_of([quiet, [50; 7]]), one_week(4))
+  expect decision.verdicts() == [:over_limit(date_of(bad_day)), :permitted]
+  expect decision.start() == date("2027-02-22")
+}
+
+test "the least risky week has the fewest expected days short, then the least missing, then is first" {
+  expect ask_for_gas(forecast_of([[50; 7], [0, 0, 0, 100, 0, 0, 0]]), one_week(10)).start()
+    == date("2027-02-22")
+  expect ask_for_gas(forecast_of([[50; 7], [40; 7], [40; 7]]), one_week(10)).start()
+    == date("2027-02-22")
+}
+
+test "other units' planned outages count against a window" {
+  decision = ask_for_gas(forecast_of([[1; 7], [50; 7]]), one_week(10), "Coal,2027-02-21,2027-02-21")
+  expect decision.verdicts() == [:over_limit(date("2027-02-21")), :permitted]
+}
+
+test "a window needs a forecast for every day, and the unit has to be free" {
+  var peaks = forecast_of([[0; 7], [0; 7], [50; 7], [0; 7]])
+  _ = peaks.pop()
+  _ = peaks.remove(3)
+  decision = ask_for_gas(peaks, one_week(100), "Gas,2027-02-28,2027-02-28")
+  expect decision.verdicts()
+    == [:no_forecast(date("2027-02-18")), :already_out(date("2027-02-28")), :permitted]
+}
+
+test "a window lies wholly inside the allowed dates" {
+  allowed = Period { first: date("2027-02-16"), last: date("2027-03-13") }
+  decision = ask_for_gas(forecast_of([[0; 7], [50; 7], [50; 7], [0; 7]]), Request {
+    weeks: 2,
+    allowed,
+    limit: 4,
+  })
+
+  expect decision.windows.map(window => "{window.period}") == ["2027-02-22 to 2027-03-07"]
+}
+
+test "a request that's longer than the forecast, or than the calendar, has no window" {
+  request = Request { ..one_week(100), weeks: each(2, 1_000_000, Int.max_value()) }
+  expect ask_for_gas(forecast_of([[0; 7]]), request).windows.is_empty()
+  expect ask_for_gas([Peak { date: date("9999-12-27"), demand: 0 }], one_week(100)).windows
+    .is_empty()
+  expect ask_for_gas([], one_week(100)).approved is none
+}
+
+type Tens = Int where 0 <= it <= 4
+type Sixteenths = Int where 0 <= it <= 16
+
+test "the approved window is the one that the model picks" (
+  asking: Station,
+  more: List<Station>,
+  position: u8,
+  tens: [Tens; 28],
+  gap: DayIndex?,
+  is_long: Bool,
+  limit: Sixteenths,
+) {
+  others = more.first_items(model.most_stations)
+  at = Int(position) % (others.size + 1)
+  units = units_of(others[..at] + [asking] + others[at..])
+  weeks = if is_long { 2 } else { 1 }
+  var megawatts = List<Int?>(), peaks = List<Peak>()
+  for day in 0..28 {
+    megawatts.push(if gap == day { none } else { 10 * tens[day] })
+    if gap != day {
+      peaks.push(Peak { date: date_of(day), demand: 10_000 * tens[day] })
+    }
+  }
+
+  request = Request { weeks, allowed: any_time, limit: Percent(6.25) * limit }
+  expect decide(units, at, peaks, request).start()
+    == model.best_start(asking, others, megawatts, weeks, 16 * limit).map(date_of)
+}
