@@ -13,7 +13,12 @@ pub fn expected_power_text(kilowatts: Integer, denominator: Integer, precision: 
   decimal_text(kilowatts, denominator.mul_int(1000), 3, precision)
 }
 
-pub fn decimal_text(
+// Prints a sum of daily chances, as finely as `chance_text` prints each.
+pub fn expected_days_text(weight: Integer, denominator: Integer, precision: Precision) -> Text {
+  decimal_text(weight, denominator, 8, precision)
+}
+
+fn decimal_text(
   numerator: Integer,
   denominator: Integer,
   places: Size,

@@ -22,9 +22,14 @@ pub Period is Shown {
   }
 }
 
+pub const calendar = Period {
+  first: Date { year: 0, month: 1, day: 1 },
+  last: Date { year: 9999, month: 12, day: 31 },
+}
+
 // A week runs from Monday to Sunday, unless the calendar begins or ends first.
 pub fn week_of(date: Date) -> Period {
-  sunday = date.plus_days(7 - date.weekday()) else Date { year: 9999, month: 12, day: 31 }
+  sunday = date.plus_days(7 - date.weekday()) else calendar.last
   Period { first: date.monday(), last: sunday }
 }
 

@@ -4,10 +4,12 @@ import io
 import system
 import time { Date }
 import ./figures { Precision }
-import ./fleet { Unit }
+import ./fleet { Period, Unit, calendar }
 import ./forecast { Peak }
 import ./input
+import ./quantities
 import ./report
+import ./request { Request, Weeks }
 
 // Works out the chance of a generation shortfall. FOLDER holds units.csv, outages.csv and
 // peaks.csv.
@@ -19,8 +21,20 @@ data Options {
 type Command =
   | capacity(folder: cli.File, date: Date)  // print the capacity table for the week that has DATE
   | days(folder: cli.File)  // print each day's shortfall chance and expected missing power
+  | request(folder: cli.File, unit: Text, Terms)  // find the least risky window to take UNIT out
+
+data Terms {
+  limit: Text,       // the highest shortfall chance to allow on any day, in percent
+  weeks: Weeks = 1,  // how long the unit will be out
+  from: Date?,       // the earliest day that it may be out
+  until: Date?,      // the latest day that it may be out
+}
 
 Options is cli.Cli { command as "COMMAND" }
+
+Terms is cli.Cli {
+  limit as "--limit PERCENT", from as "--from DATE", until as "--until DATE"
+}
 
 // The message is for the user.
 data BadInput { message: Text }
@@ -37,15 +51,40 @@ fn read_fleet(folder: Path) -> List<Unit> {
 
 fn read_forecast(folder: Path) -> List<Peak> { read_file(folder, "peaks.csv", input.read_peaks) }
 
-fn run(options: Options) -> Text {
+data Output { text: Text, exit_code: u8 = 0 }
+
+fn run(options: Options) -> Output {
   precision: Precision = if options.exact { :exact } else { :rounded_up }
   match options.command {
-    :capacity(folder, date) => report.week_tables(read_fleet(folder.path()), date, precision)
+    :capacity(folder, date) => Output {
+      text: report.week_tables(read_fleet(folder.path()), date, precision),
+    }
     :days(folder) => {
       units = read_fleet(folder.path())
-      report.daily_risks(units, forecast.assess(units, read_forecast(folder.path())), precision)
+      outlook = forecast.assess(units, read_forecast(folder.path()))
+      Output { text: report.daily_risks(units, outlook, precision) }
     }
+    :request(folder, name, terms) => run_request(folder.path(), name, terms, precision)
   }
+}
+
+fn run_request(folder: Path, name: Str, terms: Terms, precision: Precision) -> Output {
+  asked = terms.request()
+  units = read_fleet(folder)
+  at = fleet.find_unit(units, name) else fail BadInput { message: "no unit is named \"{name}\"" }
+  decision = request.decide(units, at, read_forecast(folder), asked)
+  Output {
+    text: report.answer(units[at], asked, decision, precision),
+    exit_code: if decision.approved is none { 1 } else { 0 },
+  }
+}
+
+fn Terms.request(self) -> Request {
+  limit = quantities.read_percent(@limit)
+    else fail BadInput { message: "--limit has to be a percentage from 0 to 100, such as 0.5%" }
+  allowed = Period { first: @from else calendar.first, last: @until else calendar.last }
+  if allowed.last < allowed.first { fail BadInput { message: "--until is before --from" } }
+  Request { weeks: @weeks, allowed, limit }
 }
 
 fn main() -> u8 {
@@ -54,9 +93,9 @@ fn main() -> u8 {
     return io.report(2, "shortfall: {system.unquoted_line(e.message)}")
   }
 
-  io.with_stdout(add => add(output)) catch e {
+  io.with_stdout(add => add(output.text)) catch e {
     return io.report(3, "shortfall: output was lost: {e}")
   }
 
-  0
+  output.exit_code
 }

@@ -95,6 +95,93 @@ test "days prints each day's risk, from the table that's in force" with scenario
   })
 }
 
+// Four weeks from March 1. Coal is out for the second weekend, and March 24 has no forecast.
+fn write_march() {
+  var rows = copy peaks_header
+  for day in 1..=28 {
+    if day != 24 {
+      rows.add("2027-03-{day.zero_pad(2)},{if day == 3 { 100 } else { 50 }}\n")
+    }
+  }
+
+  write_file("grid/peaks.csv", rows)
+}
+
+test "request approves the least risky window" with scenarios {
+  with_tool(() => {
+    write_march()
+    expect run_command("request grid hydro --limit 10%") == CommandResult {
+      stdout: """
+        Request: Hydro out for 1 week, with a risk limit of 10% a day
+
+        Window                      Worst day  Expected days short  Verdict
+        2027-03-01 to 2027-03-07   10.000000%           0.34000000  permitted
+        2027-03-08 to 2027-03-14  100.000000%           2.20000000  over the limit on 2027-03-13
+        2027-03-15 to 2027-03-21    4.000000%           0.28000000  permitted
+        2027-03-22 to 2027-03-28            -                    -  no forecast for 2027-03-24
+
+        Approved: 2027-03-15 to 2027-03-21
+
+        With Hydro out:
+        Date        Peak MW  Shortfall chance  Expected missing MW
+        2027-03-15       50         4.000000%                2.000
+        2027-03-16       50         4.000000%                2.000
+        2027-03-17       50         4.000000%                2.000
+        2027-03-18       50         4.000000%                2.000
+        2027-03-19       50         4.000000%                2.000
+        2027-03-20       50         4.000000%                2.000
+        2027-03-21       50         4.000000%                2.000
+
+        """,
+    }
+  })
+}
+
+test "a refused request says why, and exits with 1" with scenarios {
+  with_tool(() => {
+    write_march()
+    expect run_command(
+      "request grid Coal --limit 50 --weeks 2 --from 2027-03-02 --until 2027-03-21"
+    )
+      == CommandResult {
+        exit_code: 1,
+        stdout: """
+          Request: Coal out for 2 weeks, with a risk limit of 50% a day
+
+          Window                    Worst day  Expected days short  Verdict
+          2027-03-08 to 2027-03-21  2.000000%           0.28000000  already out on 2027-03-13
+
+          Refused: no window is permitted
+
+          """,
+      }
+
+    expect run_command("request grid Coal --limit 50 --weeks 5") == CommandResult {
+      exit_code: 1,
+      stdout: """
+        Request: Coal out for 5 weeks, with a risk limit of 50% a day
+
+        Refused: the forecast doesn't cover 5 weeks from a Monday, within the dates allowed
+
+        """,
+    }
+  })
+}
+
+test "a request that makes no sense exits with 2" with scenarios {
+  with_tool(() => {
+    write_march()
+    expect run_command("request grid Wind --limit 1") == refused(`no unit is named "Wind"`)
+    expect run_command("request grid Coal --limit 101")
+      == refused("--limit has to be a percentage from 0 to 100, such as 0.5%")
+    expect run_command("request grid Coal --limit 1 --from 2027-03-02 --until 2027-03-01")
+      == refused("--until is before --from")
+    for terms in ["", "--limit 1 --weeks 0", "--limit 1 --limit 2"] {
+      expect run_command("request grid Coal {terms}").exit_code == 2
+    }
+  })
+}
+
 test "a file that's missing or wrong is named" with scenarios {
   with_tool(() => {
     write_file("new/units.csv", units_header + "Coal,100,50,90,6,4\n")

@@ -4,10 +4,11 @@ import printf
 import time { Date }
 import unicode
 import ./capacity { Table }
-import ./figures { Precision, chance_text, decimal_text, expected_power_text }
+import ./figures { Precision, chance_text, expected_days_text, expected_power_text }
 import ./fleet { Period, Unit, supplies_on }
 import ./forecast { Day, Outlook }
-import ./quantities { megawatts_text }
+import ./quantities { megawatts_text, percent_text }
+import ./request { Decision, Request, Verdict, Window }
 
 // A week has one table, unless an outage begins or ends partway through it.
 pub fn week_tables(units: [Unit], date: Date, precision: Precision) -> Text {
@@ -49,9 +50,64 @@ pub fn daily_risks(units: [Unit], outlook: Outlook, precision: Precision) -> Tex
   }
 
   expected_days =
-    decimal_text(forecast.total_risk(outlook.days).shortfall, outlook.denominator, 8, precision)
+    expected_days_text(forecast.total_risk(outlook.days).shortfall, outlook.denominator, precision)
   sections.push("Expected days of shortfall: {expected_days} of {outlook.days.size}\n")
   sections.join("\n")
+}
+
+// Lists every window that was judged, then the answer, and then the approved window's days.
+pub fn answer(unit: Unit, asked: Request, decision: Decision, precision: Precision) -> Text {
+  name = printf.replace_control_chars(unit.name)
+  length = asked.weeks.with_noun("week", "weeks")
+  var text =
+    "Request: {name} out for {length}, with a risk limit of {percent_text(asked.limit)} a day\n\n"
+  if decision.windows.is_empty() {
+    return text
+      + "Refused: the forecast doesn't cover {length} from a Monday, within the dates allowed\n"
+  }
+
+  text.add(window_lines(decision.windows, decision.denominator, precision))
+  window = decision.approved else return text + "\nRefused: no window is permitted\n"
+  text
+    + "\nApproved: {window.period}\n\nWith {name} out:\n"
+    + day_lines(window.days, decision.denominator, precision)
+}
+
+fn window_lines(windows: [Window], denominator: Integer, precision: Precision) -> Text {
+  var lines: List<List<Text>> = [["Window", "Worst day", "Expected days short", "Verdict"]]
+  for window in windows {
+    // Figures for only some of a window's days would make it look safer than it may be.
+    (worst, total) = if window.verdict is :no_forecast(_) {
+      (Text("-"), Text("-"))
+    } else {
+      (
+        chance_text(worst_shortfall(window.days), denominator, precision),
+        expected_days_text(window.total.shortfall, denominator, precision),
+      )
+    }
+
+    lines.push(["{window.period}", worst, total, verdict_text(window.verdict)])
+  }
+
+  unicode.format_table(lines, [:left, figure_side(precision), figure_side(precision)])
+}
+
+fn worst_shortfall(days: [Day]) -> Integer {
+  var worst = Integer.from_int(0)
+  for day in days {
+    if day.risk.shortfall.compare(worst) > 0 { worst = day.risk.shortfall }
+  }
+
+  worst
+}
+
+fn verdict_text(verdict: Verdict) -> Text {
+  match verdict {
+    :permitted => "permitted"
+    :over_limit(date) => "over the limit on {date}"
+    :already_out(date) => "already out on {date}"
+    :no_forecast(date) => "no forecast for {date}"
+  }
 }
 
 fn day_lines(days: [Day], denominator: Integer, precision: Precision) -> Text {

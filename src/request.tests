@@ -1,11 +1,7 @@
+import ./fleet { calendar }
 import ./helpers { date, outages_header, units_header, units_of }
 import ./input
 import ./model { DayIndex, Station, date_of }
-
-const any_time = Period {
-  first: Date { year: 0, month: 1, day: 1 },
-  last: Date { year: 9999, month: 12, day: 31 },
-}
 
 // With Gas out, the shortfall chance is 4% up to 50 MW, 10% up to 100 MW, and certain above that.
 fn ask_for_gas(peaks: [Peak], request: Request, outages: Str = "") -> Decision {
@@ -22,7 +18,7 @@ fn forecast_of(weeks: [[Int; 7]]) -> List<Peak> {
   })
 }
 
-fn one_week(limit: Percent) -> Request { Request { weeks: 1, allowed: any_time, limit } }
+fn one_week(limit: Percent) -> Request { Request { weeks: 1, allowed: calendar, limit } }
 fn Decision.start(self) -> Date? { @approved?.period.first }
 fn Decision.verdicts(self) -> List<Verdict> { @windows.map(window => window.verdict) }
 
@@ -105,7 +101,7 @@ test "the approved window is the one that the model picks" (
     }
   }
 
-  request = Request { weeks, allowed: any_time, limit: Percent(6.25) * limit }
+  request = Request { weeks, allowed: calendar, limit: Percent(6.25) * limit }
   expect decide(units, at, peaks, request).start()
     == model.best_start(asking, others, megawatts, weeks, 16 * limit).map(date_of)
 }
