@@ -1,5 +1,6 @@
 // Works out the risk on each forecast day.
 import big { Integer }
+import parallel
 import time { Date }
 import ./capacity { Risk, Table }
 import ./fleet { Unit, supplies_on }
@@ -36,7 +37,11 @@ fn assess_with(shared: Table, units: [Unit], peaks: [Peak]) -> List<Day> {
   }
 
   half = peaks.size / 2
-  assess_with(combined, changing, peaks[..half]) + assess_with(combined, changing, peaks[half..])
+  (earlier, later) = parallel.both_complete(
+    () => assess_with(combined, changing, peaks[..half]),
+    () => assess_with(combined, changing, peaks[half..]),
+  )
+  earlier + later
 }
 
 // The sum of the days' chances is the expected number of days that have a shortfall.
