@@ -1,17 +1,20 @@
 // The generating units, and when each is under maintenance.
 import time { Date }
 import unicode
+import ./meaning { Measure, over_outcomes, total_weight, unmet }
 import ./supply { Odds, Supply }
 
 // Both ends are included.
 pub data Period { first: Date, last: Date }
 
 pub fn Period.has(self, date: Date) -> Bool {
+  claim result == covers(self, date)
+
   @first.day_number() <= date.day_number() <= @last.day_number()
 }
 
 pub fn Period.dates(self) -> List<Date> {
-  claim every date: Date { result.has(date) == @has(date) }
+  claim every date: Date { result.has(date) == covers(self, date) }
 
   @first.through(@last)
 }
@@ -35,18 +38,106 @@ pub fn week_of(date: Date) -> Period {
 
 pub data Unit { name: Text, supply: Supply, outages: List<Period> = [] }
 
-pub fn Unit.is_out_on(self, date: Date) -> Bool { @outages.any(outage => outage.has(date)) }
+pub spec fn covers(period: Period, date: Date) -> Bool {
+  time.epoch_day(period.first) <= time.epoch_day(date) <= time.epoch_day(period.last)
+}
+
+pub spec fn is_under_maintenance(unit: Unit, date: Date) -> Bool {
+  any outage in unit.outages { covers(outage, date) }
+}
+
+// What the spec says a day's risk comes from: the units under maintenance are simply left out.
+pub spec fn in_service(units: [Unit], date: Date) -> [Supply] {
+  last = units.last() else return []
+  others = in_service(units[..units.size - 1], date)
+  if is_under_maintenance(last, date) { others } else { others + [last.supply] }
+}
+
+pub fn Unit.is_out_on(self, date: Date) -> Bool {
+  claim result == is_under_maintenance(self, date)
+
+  @outages.any(outage => outage.has(date))
+}
 
 // A unit under maintenance is certain to be out. It keeps its scale, so that every day's table has
 // the same denominator, and risks on different days can be added and compared as whole numbers.
 pub fn Unit.supply_on(self, date: Date) -> Supply {
+  claim result == as_scheduled(self, date)
+
   if not @is_out_on(date) { return @supply }
   scale = @supply.odds.scale
   Supply { ..@supply, odds: Odds { full: 0, partial: 0, out: scale, scale } }
 }
 
 pub fn supplies_on(units: [Unit], date: Date) -> List<Supply> {
+  claim result == all_as_scheduled(units, date)
+
   units.map(unit => unit.supply_on(date))
+}
+
+pub spec fn as_scheduled(unit: Unit, date: Date) -> Supply {
+  scale = unit.supply.odds.scale
+  idle = Supply { ..unit.supply, odds: Odds { full: 0, partial: 0, out: scale, scale } }
+  if is_under_maintenance(unit, date) { idle } else { unit.supply }
+}
+
+pub spec fn all_as_scheduled(units: [Unit], date: Date) -> [Supply] {
+  units.map(unit => as_scheduled(unit, date))
+}
+
+// The denominator that all of a fleet's tables share.
+pub spec fn fleet_weight(units: [Unit]) -> Int {
+  claim result > 0
+
+  last = units.last() else return 1
+  last.supply.odds.scale * fleet_weight(units[..units.size - 1])
+}
+
+// A unit under maintenance contributes nothing: every figure is the same fraction as it would be if
+// the unit didn't exist.
+pub proof fn maintenance_contributes_nothing(
+  units: [Unit],
+  date: Date,
+  measure: Measure,
+  demand: Int,
+) {
+  require demand >= 0
+  claim total_weight(all_as_scheduled(units, date)) == fleet_weight(units)
+  claim over_outcomes(all_as_scheduled(units, date), measure, demand)
+      * total_weight(in_service(units, date))
+    == over_outcomes(in_service(units, date), measure, demand) * fleet_weight(units)
+
+  idle_units_scale_the_total(units, date)
+  idle_units_scale_each_figure(units, date, measure, demand)
+}
+
+spec fn idle_weight(units: [Unit], date: Date) -> Int {
+  last = units.last() else return 1
+  others = idle_weight(units[..units.size - 1], date)
+  if is_under_maintenance(last, date) { last.supply.odds.scale * others } else { others }
+}
+
+proof fn idle_units_scale_the_total(units: [Unit], date: Date) {
+  claim total_weight(all_as_scheduled(units, date)) == fleet_weight(units)
+  claim fleet_weight(units) == idle_weight(units, date) * total_weight(in_service(units, date))
+
+  last = units.last() else return
+  others = units[..units.size - 1]
+  prove all_as_scheduled(units, date) == all_as_scheduled(others, date) + [as_scheduled(last, date)]
+  idle_units_scale_the_total(others, date)
+}
+
+proof fn idle_units_scale_each_figure(units: [Unit], date: Date, measure: Measure, demand: Int) {
+  require demand >= 0
+  claim over_outcomes(all_as_scheduled(units, date), measure, demand)
+    == idle_weight(units, date) * over_outcomes(in_service(units, date), measure, demand)
+
+  last = units.last() else return
+  others = units[..units.size - 1]
+  prove all_as_scheduled(units, date) == all_as_scheduled(others, date) + [as_scheduled(last, date)]
+  idle_units_scale_each_figure(others, date, measure, unmet(demand, last.supply.full_power))
+  idle_units_scale_each_figure(others, date, measure, unmet(demand, last.supply.partial_power))
+  idle_units_scale_each_figure(others, date, measure, demand)
 }
 
 // Names match whatever their case.

@@ -1,10 +1,14 @@
 // Works out the risk on each forecast day.
+part forecast_proofs
+
 import big { Integer }
 import parallel
 import time { Date }
 import ./capacity { Risk, Table }
-import ./fleet { Unit, supplies_on }
+import ./fleet { Unit, all_as_scheduled, as_scheduled, fleet_weight, in_service }
+import ./meaning { over_outcomes, total_weight }
 import ./quantities { Kilowatts }
+import ./supply { Supply }
 
 pub data Peak { date: Date, demand: Kilowatts }
 pub data Day { peak: Peak, risk: Risk }
@@ -12,26 +16,71 @@ pub data Day { peak: Peak, risk: Risk }
 // Every day's risk has the same denominator.
 pub data Outlook { days: List<Day>, denominator: Integer }
 
+// The day's risk, over `denominator`, is what trying every outcome of the units in service gives.
+pub spec fn is_true(day: Day, denominator: Int, units: [Unit]) -> Bool {
+  running = in_service(units, day.peak.date)
+  day.risk.shortfall.value() * total_weight(running)
+      == over_outcomes(running, :shortfall, day.peak.demand) * denominator
+    and day.risk.missing.value() * total_weight(running)
+      == over_outcomes(running, :missing, day.peak.demand) * denominator
+}
+
 pub fn assess(units: [Unit], peaks: [Peak]) -> Outlook {
+  claim result.denominator.value() > 0
+  claim result.days.size == peaks.size
+  claim every at, day in result.days {
+    day.peak == peaks[at] and is_true(day, result.denominator.value(), units)
+  }
+
   var denominator = Integer.from_int(1)
-  for unit in units { denominator = denominator.mul_int(unit.supply.odds.scale) }
-  Outlook { days: assess_with(Table.empty(), units, peaks), denominator }
+  for done, unit in units {
+    invariant denominator.value() == fleet_weight(units[..done])
+
+    denominator = denominator.mul_int(unit.supply.odds.scale)
+  }
+
+  days = assess_with(Table.empty(), units, peaks)
+  prove every day in days { is_true(day, fleet_weight(units), units) } by {
+    prove comes_from(day, all_as_scheduled(units, day.peak.date))
+    fleet.maintenance_contributes_nothing(units, day.peak.date, :shortfall, day.peak.demand)
+    fleet.maintenance_contributes_nothing(units, day.peak.date, :missing, day.peak.demand)
+  }
+
+  Outlook { days, denominator }
 }
 
 // Neighboring days have nearly the same units in service, so their tables share most of the work.
 // This adds to `shared` the units that are the same on all of these days, and leaves the others to
 // each half of the days.
 fn assess_with(shared: Table, units: [Unit], peaks: [Peak]) -> List<Day> {
+  claim result.size == peaks.size
+  claim every at, day in result {
+    day.peak == peaks[at] and comes_from(day, lineup(shared.supplies, units, day.peak.date))
+  }
+
   first = peaks.first() else return []
   var combined = copy shared, changing = List<Unit>()
-  for unit in units {
+  for done, unit in units {
+    invariant every peak in peaks {
+      is_permutation(
+        lineup(combined.supplies, changing, peak.date),
+        lineup(shared.supplies, units[..done], peak.date),
+      )
+    }
+
+    proof either_place_will_do(combined.supplies, changing, shared.supplies, units, done, peaks)
     if peaks.all(peak => unit.is_out_on(peak.date) == unit.is_out_on(first.date)) {
+      prove every peak in peaks {
+        as_scheduled(unit, peak.date) == as_scheduled(unit, first.date)
+      }
+
       combined = combined.plus(unit.supply_on(first.date))
     } else {
       changing.push(unit)
     }
   }
 
+  proof same_risks(combined.supplies, changing, shared.supplies, units, peaks)
   if changing.is_empty() {
     return peaks.map(peak => Day { peak, risk: combined.risk(peak.demand) })
   }
