@@ -1,9 +1,12 @@
 // Decides a request to take a unit out for maintenance.
+part request_proofs
+
 import big { Integer }
-import time { Date }
+import time { Date, epoch_day }
 import ./capacity { Risk }
-import ./fleet { Period, Unit }
-import ./forecast { Day, Outlook, Peak }
+import ./fleet { Period, Unit, covers, in_service, is_under_maintenance }
+import ./forecast { Day, Outlook, Peak, is_true }
+import ./meaning { over_outcomes, total_weight }
 import ./quantities { Percent, hundred_percent }
 
 pub type Weeks = Int where it >= 1, "has to be 1 or more"
@@ -23,19 +26,117 @@ pub data Window { period: Period, days: List<Day>, total: Risk, verdict: Verdict
 // `approved` is none if the request is refused. The risks are all over `denominator`.
 pub data Decision { windows: List<Window>, approved: Window?, denominator: Integer }
 
+// The period is as many weeks as were asked for, from a Monday, inside the allowed dates.
+pub spec fn fits(period: Period, request: Request) -> Bool {
+  time.weekday_of(period.first) == 1
+    and epoch_day(period.last) - epoch_day(period.first) + 1 == 7 * request.weeks
+    and covers(request.allowed, period.first)
+    and covers(request.allowed, period.last)
+}
+
+// Every day of the period has a forecast, finds `unit` free, and is within the limit without it.
+pub spec fn is_safe(
+  period: Period,
+  unit: Unit,
+  others: [Unit],
+  peaks: [Peak],
+  limit: Percent,
+) -> Bool {
+  (every date: Date {
+    if covers(period, date) {
+      has_forecast(peaks, date) and not is_under_maintenance(unit, date)
+    }
+  })
+    and (every peak in peaks {
+      if covers(period, peak.date) { meets_limit(others, peak, limit) }
+    })
+}
+
+pub spec fn has_forecast(peaks: [Peak], date: Date) -> Bool {
+  any peak in peaks { peak.date == date }
+}
+
+pub spec fn meets_limit(units: [Unit], peak: Peak, limit: Percent) -> Bool {
+  running = in_service(units, peak.date)
+  over_outcomes(running, :shortfall, peak.demand) * hundred_percent
+    <= limit.units * total_weight(running)
+}
+
+// The window has its own days, with their true risks, and its total adds them up.
+pub spec fn is_measured(window: Window, denominator: Int, others: [Unit], peaks: [Peak]) -> Bool {
+  window.days.map(day => day.peak) == peaks.filter(peak => covers(window.period, peak.date))
+    and (every day in window.days { is_true(day, denominator, others) })
+    and window.total.shortfall.value() == window.days.sum(day => day.risk.shortfall.value())
+    and window.total.missing.value() == window.days.sum(day => day.risk.missing.value())
+}
+
+pub spec fn is_no_riskier(one: Risk, other: Risk) -> Bool {
+  one.shortfall.value() < other.shortfall.value()
+    or (one.shortfall.value() == other.shortfall.value()
+      and one.missing.value() <= other.missing.value())
+}
+
 // The request is for `units[at]`, so the rest of the fleet has to meet the peaks.
 pub fn decide(units: [Unit], at: Int, peaks: [Peak], request: Request) -> Decision {
   require 0 <= at < units.size
 
+  // Only a safe window is approved.
+  claim if result.approved is some(chosen) {
+    fits(chosen.period, request)
+      and is_safe(chosen.period, units[at], units.without(at), peaks, request.limit)
+      and result.windows.has(chosen)
+  }
+
+  // No safe window is overlooked, and none is less risky than the approved one.
+  claim every period: Period {
+    if fits(period, request)
+        and is_safe(period, units[at], units.without(at), peaks, request.limit) {
+      result.approved is some(chosen) and any window in result.windows {
+        window.period == period and is_no_riskier(chosen.total, window.total)
+      }
+    }
+  }
+
+  claim result.denominator.value() > 0
+  claim every window in result.windows {
+    is_measured(window, result.denominator.value(), units.without(at), peaks)
+  }
+
   var others = copy units
   unit = others.remove(at)
-  outlook = forecast.assess(others, peaks.filter(peak => request.allowed.has(peak.date)))
-  windows = candidates(peaks, request).map(period => judge(period, unit, outlook, request.limit))
+  allowed_peaks = peaks.filter(peak => request.allowed.has(peak.date))
+  outlook = forecast.assess(others, allowed_peaks)
+  prove outlook.days.map(day => day.peak) == allowed_peaks
+  periods = candidates(peaks, request)
+  windows = periods.map(period => judge(period, unit, outlook, request.limit))
+  prove every window in windows {
+    is_measured(window, outlook.denominator.value(), others, peaks)
+      and (window.verdict is :permitted)
+        == is_safe(window.period, unit, others, peaks, request.limit)
+  } by {
+    judged_rightly(window, unit, others, peaks, request, outlook)
+  }
+
+  prove every period: Period {
+    if fits(period, request) and is_safe(period, unit, others, peaks, request.limit) {
+      periods.has(period)
+    }
+  }
+
   Decision { windows, approved: least_risky(windows), denominator: outlook.denominator }
 }
 
 // A window may begin on any Monday that has a forecast, if it's over by the forecast's last day.
 fn candidates(peaks: [Peak], request: Request) -> List<Period> {
+  claim every period in result { fits(period, request) }
+  claim every period: Period {
+    if fits(period, request)
+        and has_forecast(peaks, period.first)
+        and has_forecast(peaks, period.last) {
+      result.has(period)
+    }
+  }
+
   peaks.filter_map(peak => {
     period = try weeks_from(peak.date, request.weeks)
     is_allowed = request.allowed.has(period.first) and request.allowed.has(period.last)
@@ -51,6 +152,8 @@ fn weeks_from(first: Date, weeks: Weeks) -> Period? {
 }
 
 fn judge(period: Period, unit: Unit, outlook: Outlook, limit: Percent) -> Window {
+  claim result.period == period and is_judged(result, unit, outlook, limit)
+
   dates = period.dates()
   days = outlook.days.filter(day => period.has(day.peak.date))
   verdict: Verdict = if dates.first_where(date => not days.any(day => day.peak.date == date))
@@ -74,6 +177,13 @@ fn is_within(risk: Risk, denominator: Integer, limit: Percent) -> Bool {
 
 // Of windows that tie, this keeps the first.
 fn least_risky(windows: [Window]) -> Window? {
+  claim if result is some(chosen) { chosen.verdict is :permitted and windows.has(chosen) }
+  claim every window in windows {
+    if window.verdict is :permitted {
+      result is some(chosen) and is_no_riskier(chosen.total, window.total)
+    }
+  }
+
   var best: Window? = none
   for window in windows {
     if window.verdict is not :permitted { continue }
