@@ -36,6 +36,50 @@ pub spec fn total_weight(supplies: [Supply]) -> Int {
   last.odds.scale * total_weight(supplies[..supplies.size - 1])
 }
 
+pub spec fn installed(supplies: [Supply]) -> Int { supplies.sum(supply => supply.full_power) }
+
+pub proof fn chance_is_from_zero_to_one(supplies: [Supply], demand: Int) {
+  claim 0 <= over_outcomes(supplies, :shortfall, demand) <= total_weight(supplies)
+}
+
+// Units that always run fully are never short of a demand that exactly equals their capacity.
+pub proof fn equal_is_enough(supplies: [Supply], demand: Int) {
+  require every supply in supplies { supply.odds.full == supply.odds.scale }
+  require demand == installed(supplies)
+  claim over_outcomes(supplies, :shortfall, demand) == 0
+}
+
+pub proof fn too_little_is_certain_to_fall_short(supplies: [Supply], demand: Int) {
+  require demand > installed(supplies)
+  claim over_outcomes(supplies, :shortfall, demand) == total_weight(supplies)
+}
+
+// A higher peak never looks safer.
+pub proof fn more_demand_is_no_safer(supplies: [Supply], low: Int, high: Int) {
+  require low <= high
+  claim over_outcomes(supplies, :shortfall, low) <= over_outcomes(supplies, :shortfall, high)
+}
+
+// Taking a unit away never looks safer.
+pub proof fn fewer_units_are_no_safer(supplies: [Supply], at: Int, demand: Int) {
+  require 0 <= at < supplies.size, demand >= 0
+  claim over_outcomes(supplies, :shortfall, demand) * total_weight(supplies.without(at))
+    <= over_outcomes(supplies.without(at), :shortfall, demand) * total_weight(supplies)
+
+  others = supplies.without(at)
+  any_can_be_last(supplies, at, :shortfall, demand)
+  weight_without(supplies, at)
+  more_demand_is_no_safer(others, unmet(demand, supplies[at].full_power), demand)
+  more_demand_is_no_safer(others, unmet(demand, supplies[at].partial_power), demand)
+  prove over_outcomes(supplies, :shortfall, demand)
+    <= supplies[at].odds.scale * over_outcomes(others, :shortfall, demand)
+}
+
+proof fn weight_without(supplies: [Supply], at: Int) {
+  require 0 <= at < supplies.size
+  claim total_weight(supplies) == supplies[at].odds.scale * total_weight(supplies.without(at))
+}
+
 // The order in which the units are combined doesn't matter.
 pub proof fn order_is_ignored(a: [Supply], b: [Supply], measure: Measure, demand: Int) {
   require is_permutation(a, b)

@@ -6,7 +6,7 @@ import time { Date, epoch_day }
 import ./capacity { Risk }
 import ./fleet { Period, Unit, covers, in_service, is_under_maintenance }
 import ./forecast { Day, Outlook, Peak, is_true }
-import ./meaning { over_outcomes, total_weight }
+import ./meaning { installed, over_outcomes, total_weight }
 import ./quantities { Percent, hundred_percent }
 
 pub type Weeks = Int where it >= 1, "has to be 1 or more"
@@ -93,6 +93,15 @@ pub fn decide(units: [Unit], at: Int, peaks: [Peak], request: Request) -> Decisi
         and is_safe(period, units[at], units.without(at), peaks, request.limit) {
       result.approved is some(chosen) and any window in result.windows {
         window.period == period and is_no_riskier(chosen.total, window.total)
+      }
+    }
+  }
+
+  // Unless the limit is 100%, what's left in service could always meet the peak by running fully.
+  claim if result.approved is some(chosen) and request.limit < 100 {
+    every peak in peaks {
+      if covers(chosen.period, peak.date) {
+        peak.demand <= installed(in_service(units.without(at), peak.date))
       }
     }
   }

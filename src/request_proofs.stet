@@ -68,3 +68,15 @@ proof fn limit_is_exact(day: Day, denominator: Int, units: [Unit], limit: Percen
   claim (day.risk.shortfall.value() * hundred_percent <= denominator * limit.units)
     == meets_limit(units, day.peak, limit)
 }
+
+proof fn limit_needs_capacity(units: [Unit], peak: Peak, limit: Percent) {
+  about meets_limit
+  claim if limit < 100 and meets_limit(units, peak, limit) {
+    peak.demand <= installed(in_service(units, peak.date))
+  }
+
+  running = in_service(units, peak.date)
+  if peak.demand > installed(running) {
+    meaning.too_little_is_certain_to_fall_short(running, peak.demand)
+  }
+}
