@@ -102,7 +102,6 @@ fn with_state(take so_far: List<Row>, others: [Row], power: Kilowatts, weight: I
 
     total = other.power + power
     while next < so_far.size and so_far[next].power < total {
-      invariant 0 <= next <= so_far.size and is_tidy(merged)
       invariant if merged.last() is some(last) {
         (next == so_far.size or last.power < so_far[next].power) and last.power < total
       }

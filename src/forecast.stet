@@ -41,7 +41,6 @@ pub fn assess(units: [Unit], peaks: [Peak]) -> Outlook {
 
   days = assess_with(Table.empty(), units, peaks)
   prove every day in days { is_true(day, fleet_weight(units), units) } by {
-    prove comes_from(day, all_as_scheduled(units, day.peak.date))
     fleet.maintenance_contributes_nothing(units, day.peak.date, :shortfall, day.peak.demand)
     fleet.maintenance_contributes_nothing(units, day.peak.date, :missing, day.peak.demand)
   }

@@ -35,21 +35,7 @@ proof fn either_place_will_do(
     spec next = as_scheduled(units[done], peak.date)
     prove lineup(shared, units[..done + 1], peak.date)
       == lineup(shared, units[..done], peak.date) + [next]
-    prove lineup(added, waiting + [units[done]], peak.date)
-      == lineup(added, waiting, peak.date) + [next]
-    one_more_anywhere(
-      added,
-      all_as_scheduled(waiting, peak.date),
-      lineup(shared, units[..done], peak.date),
-      next,
-    )
   }
-}
-
-proof fn one_more_anywhere(front: [Supply], back: [Supply], whole: [Supply], next: Supply) {
-  require is_permutation(front + back, whole)
-  claim is_permutation(front + [next] + back, whole + [next])
-  claim is_permutation(front + back + [next], whole + [next])
 }
 
 proof fn same_risks(
@@ -71,6 +57,8 @@ proof fn same_risks(
     spec one = lineup(added, waiting, peak.date)
     spec other = lineup(shared, units, peak.date)
     meaning.order_is_ignored(one, other, :shortfall, peak.demand)
+
+    // The same reason covers the missing power.
     meaning.order_is_ignored(one, other, :missing, peak.demand)
   }
 }

@@ -91,7 +91,6 @@ pub proof fn order_is_ignored(a: [Supply], b: [Supply], measure: Measure, demand
   permutation_has_same_items(a, b)
   at = b.find(last) else return
   others = a[..a.size - 1]
-  prove is_permutation(others, b.without(at))
   any_can_be_last(b, at, measure, demand)
   order_is_ignored(others, b.without(at), measure, unmet(demand, last.full_power))
   order_is_ignored(others, b.without(at), measure, unmet(demand, last.partial_power))
@@ -104,10 +103,7 @@ proof fn any_can_be_last(supplies: [Supply], at: Int, measure: Measure, demand: 
   claim over_outcomes(supplies, measure, demand)
     == over_outcomes(supplies.without(at) + [supplies[at]], measure, demand)
 
-  if at == supplies.size - 1 {
-    prove supplies.without(at) + [supplies[at]] == supplies
-    return
-  }
+  if at == supplies.size - 1 { return }
 
   last = supplies[supplies.size - 1]
   others = supplies[..supplies.size - 1]

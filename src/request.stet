@@ -115,7 +115,6 @@ pub fn decide(units: [Unit], at: Int, peaks: [Peak], request: Request) -> Decisi
   unit = others.remove(at)
   allowed_peaks = peaks.filter(peak => request.allowed.has(peak.date))
   outlook = forecast.assess(others, allowed_peaks)
-  prove outlook.days.map(day => day.peak) == allowed_peaks
   periods = candidates(peaks, request)
   windows = periods.map(period => judge(period, unit, outlook, request.limit))
   prove every window in windows {
@@ -126,6 +125,7 @@ pub fn decide(units: [Unit], at: Int, peaks: [Peak], request: Request) -> Decisi
     judged_rightly(window, unit, others, peaks, request, outlook)
   }
 
+  // A safe window has a forecast at both ends, so it's among those that were judged.
   prove every period: Period {
     if fits(period, request) and is_safe(period, unit, others, peaks, request.limit) {
       periods.has(period)
