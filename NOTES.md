@@ -17,3 +17,12 @@
 
 ## Other rules
 - Units fail independently of each other, and a forecast peak is taken as certain.
+- Unit names and column names match whatever their case, and spaces around a cell are ignored. Columns may come in any order, and other columns are ignored.
+- A unit or a forecast day that's listed twice is refused, and so is an outage for an unknown unit or one that ends before it begins. A unit's outages may overlap.
+- units.csv and peaks.csv each need at least one row. outages.csv has to exist, so that a misnamed file can't pass for having no outages. `capacity` doesn't read peaks.csv.
+- Peaks may be in any order, and may skip days. A window isn't listed at all if its Monday has no forecast, or it runs past the forecast's last day.
+- A window's verdict gives one reason, with the first day that it applies to: no forecast, or else already out, or else over the limit.
+- Today's date plays no part, so a window in the past can be approved unless `--from` rules it out.
+- Only a figure that's exactly zero is printed as zero. One that's too small to show is printed with `<`.
+- A capacity table leaves out amounts that have no chance at all.
+- An option that's given twice is refused.

@@ -1,3 +1,75 @@
 # Chance of a Generation Shortfall
 
-A command that builds an exact table of available generating capacity, and finds the least risky week to take a unit out for maintenance.
+`shortfall` builds an exact table of available generating capacity, prints each day's chance of a shortfall and its expected missing power, and finds the least risky week to take a unit out for maintenance.
+
+## Running it
+
+    stet release -o out/shortfall
+
+    out/shortfall days example                   # each day's risk
+    out/shortfall capacity example 2027-07-12    # the capacity table for that date's week
+    out/shortfall request example "Surajgarh 3" --limit 5%
+
+The last of those prints:
+
+    Request: Surajgarh 3 out for 1 week, with a risk limit of 5% a day
+
+    Window                     Worst day  Expected days short  Verdict
+    2027-07-05 to 2027-07-11  11.455129%           0.70096979  over the limit on 2027-07-05
+    2027-07-12 to 2027-07-18   3.338320%           0.19139923  permitted
+    2027-07-19 to 2027-07-25   1.917821%           0.11384609  permitted
+    2027-07-26 to 2027-08-01   8.062891%           0.31847174  over the limit on 2027-07-29
+
+    Approved: 2027-07-19 to 2027-07-25
+
+    With Surajgarh 3 out:
+    Date        Peak MW  Shortfall chance  Expected missing MW
+    2027-07-19     1290         1.882723%                2.390
+    2027-07-20     1310         1.917821%                2.771
+    2027-07-21     1305         1.916728%                2.675
+    2027-07-22     1280         1.837600%                2.205
+    2027-07-23     1275         1.830287%                2.114
+    2027-07-24     1230         1.491552%                1.389
+    2027-07-25     1150         0.507901%                0.692
+
+A window runs from a Monday to a Sunday. It's permitted if every day has a forecast and stays within `--limit`, and the unit has no planned outage in it. The permitted window with the fewest expected days short is approved. Nothing is saved, so add an approved window to outages.csv before the next request.
+
+| Option | |
+|-|-|
+| `--limit PERCENT` | The highest shortfall chance to allow on any day. `5` and `5%` are the same. |
+| `--weeks N` | How long the unit will be out, 1 by default. |
+| `--from DATE`, `--until DATE` | The earliest and latest days that it may be out. To ask about one week, give its Monday and its Sunday. |
+| `--exact` | Print every digit, in any command. Otherwise figures are rounded up, so a column may seem to total more than it does. |
+
+It exits with 0, or with 1 if a request is refused, 2 for a mistake in the files or the command line, and 3 if output was lost.
+
+## The files
+The folder holds three CSV files, as in [example/](example), whose stations are made up.
+
+| File | Columns | |
+|-|-|-|
+| units.csv | `unit`, `capacity_mw`, `partial_mw`, `full_percent`, `partial_percent`, `out_percent` | `partial_mw` is what the unit gives when it runs partly. The three chances have to total exactly 100. |
+| outages.csv | `unit`, `first_day`, `last_day` | Both days are included. With no outages, leave just the header. |
+| peaks.csv | `date`, `peak_mw` | One row for each day. |
+
+Dates are written as 2027-07-05. Megawatts may have 3 decimal places, and percentages 16.
+
+A table has a row for each total that could be available, so finer megawatts cost more. On four cores, a year for 200 units and 37 GW takes about 8 seconds and 450 MB in whole megawatts. In tenths it takes about 70 seconds and 4.5 GB, and each further decimal place may cost ten times as much again.
+
+## What's proved
+These hold for any units, outages and peaks, once they've been read. src/meaning.stet defines the true figures, by trying each unit in each of its states.
+
+- Every capacity table totals exactly one.
+- Each day's shortfall chance and expected missing power are exactly the true ones, with the units under maintenance left out. Capacity equal to demand counts as enough.
+- An approved window has the length that was asked for, and lies within the allowed dates. Each of its days has a forecast, is free of the unit's planned outages, and is within the limit with the unit out.
+- If there's any such window then one is approved, and no other has fewer expected days short, or as few with less expected missing power.
+- Unless the limit is 100%, no window is approved in which a peak is above the capacity that's left in service.
+- A higher peak, or one unit fewer, never gives a lower shortfall chance.
+
+## What's only tested
+- Reading the files and the command line, finding a unit by name, and the exit codes.
+- All that's printed, including the rounded digits, the "Worst day" and "Chance of less" columns, where a week's table is split, and the reason that's given for refusing a window.
+- That the earliest window wins an exact tie.
+- That it doesn't crash. Indexes and the sizes of numbers are checked as it runs.
+
+The tests also compare the daily risks and the approved window with a slow model, on generated fleets. test/state_year.sh runs the built program on a year for 200 units.

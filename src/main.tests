@@ -1,4 +1,5 @@
-// These tests run the real main on a simulated machine. The figures were worked out by hand.
+// These tests run the real main on a simulated machine. The small grid's figures were worked out by
+// hand.
 import server/scenarios { CommandResult, run_command, write_file }
 import ./helpers { outages_header, peaks_header, units_header }
 
@@ -190,5 +191,18 @@ test "a file that's missing or wrong is named" with scenarios {
     write_file("new/outages.csv", outages_header + "Cole,2027-03-01,2027-03-02\n")
     expect run_command("capacity new 2027-03-01")
       == refused(`outages.csv: line 2: no unit is named "Cole"`)
+  })
+}
+
+const example: [(Str, [u8])] = embed "../example/"
+
+// These figures were checked against a separate list of every outcome, in exact fractions.
+test "the README's example" with scenarios {
+  scenarios.run(main, autostart: false, () => {
+    for (name, contents) in example { write_file("example/{name}", contents) }
+    answer = run_command(`request example "Surajgarh 3" --limit 5%`).stdout
+    expect answer.contains("\nApproved: 2027-07-19 to 2027-07-25\n")
+    expect answer.contains("\n2027-07-20     1310         1.917821%                2.771\n")
+    expect run_command("days example").stdout.ends_with("shortfall: 0.35658655 of 28\n")
   })
 }
