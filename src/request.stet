@@ -85,6 +85,7 @@ pub fn decide(units: [Unit], at: Int, peaks: [Peak], request: Request) -> Decisi
     fits(chosen.period, request)
       and is_safe(chosen.period, units[at], units.without(at), peaks, request.limit)
       and result.windows.has(chosen)
+      and chosen.verdict is :permitted
   }
 
   // No safe window is overlooked, and none is less risky than the approved one.
@@ -97,11 +98,20 @@ pub fn decide(units: [Unit], at: Int, peaks: [Peak], request: Request) -> Decisi
     }
   }
 
+  // A dispatcher may take any window that's listed as permitted, so every verdict has to be right.
+  claim every window in result.windows {
+    fits(window.period, request)
+      and (window.verdict is :permitted)
+        == is_safe(window.period, units[at], units.without(at), peaks, request.limit)
+  }
+
   // Unless the limit is 100%, what's left in service could always meet the peak by running fully.
-  claim if result.approved is some(chosen) and request.limit < 100 {
-    every peak in peaks {
-      if covers(chosen.period, peak.date) {
-        peak.demand <= installed(in_service(units.without(at), peak.date))
+  claim every window in result.windows {
+    if window.verdict is :permitted and request.limit < 100 {
+      every peak in peaks {
+        if covers(window.period, peak.date) {
+          peak.demand <= installed(in_service(units.without(at), peak.date))
+        }
       }
     }
   }
