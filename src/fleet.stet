@@ -15,6 +15,7 @@ pub fn Period.has(self, date: Date) -> Bool {
 
 pub fn Period.dates(self) -> List<Date> {
   claim every date: Date { result.has(date) == covers(self, date) }
+  claim every at, date in result { time.epoch_day(date) == time.epoch_day(@first) + at }
 
   @first.through(@last)
 }

@@ -62,6 +62,52 @@ pub spec fn meets_limit(units: [Unit], peak: Peak, limit: Percent) -> Bool {
     <= limit.units * total_weight(running)
 }
 
+// A refusal names the first day that's wrong, and gives the first of the three reasons that
+// applies.
+pub spec fn is_explained(
+  window: Window,
+  unit: Unit,
+  others: [Unit],
+  peaks: [Peak],
+  limit: Percent,
+) -> Bool {
+  period = window.period
+  is_forecast = every date: Date {
+    if covers(period, date) { has_forecast(peaks, date) }
+  }
+
+  is_free = every date: Date {
+    if covers(period, date) { not is_under_maintenance(unit, date) }
+  }
+
+  match window.verdict {
+    :permitted => is_forecast and is_free
+    :no_forecast(gap) => covers(period, gap)
+      and not has_forecast(peaks, gap)
+      and (every date: Date {
+        if leads_up_to(period, date, gap) { has_forecast(peaks, date) }
+      })
+    :already_out(clash) => is_forecast
+      and covers(period, clash)
+      and is_under_maintenance(unit, clash)
+      and (every date: Date {
+        if leads_up_to(period, date, clash) { not is_under_maintenance(unit, date) }
+      })
+    :over_limit(risky) => is_forecast
+      and is_free
+      and covers(period, risky)
+      and (any peak in peaks { peak.date == risky and not meets_limit(others, peak, limit) })
+      and (every peak in peaks {
+        if leads_up_to(period, peak.date, risky) { meets_limit(others, peak, limit) }
+      })
+  }
+}
+
+// `date` is one of the period's days before `later`.
+pub spec fn leads_up_to(period: Period, date: Date, later: Date) -> Bool {
+  covers(period, date) and epoch_day(date) < epoch_day(later)
+}
+
 // The window has its own days, with their true risks, and its total adds them up.
 pub spec fn is_measured(window: Window, denominator: Int, others: [Unit], peaks: [Peak]) -> Bool {
   window.days.map(day => day.peak) == peaks.filter(peak => covers(window.period, peak.date))
@@ -103,6 +149,7 @@ pub fn decide(units: [Unit], at: Int, peaks: [Peak], request: Request) -> Decisi
     fits(window.period, request)
       and (window.verdict is :permitted)
         == is_safe(window.period, units[at], units.without(at), peaks, request.limit)
+      and is_explained(window, units[at], units.without(at), peaks, request.limit)
   }
 
   // Unless the limit is 100%, what's left in service could always meet the peak by running fully.
@@ -131,6 +178,7 @@ pub fn decide(units: [Unit], at: Int, peaks: [Peak], request: Request) -> Decisi
     is_measured(window, outlook.denominator.value(), others, peaks)
       and (window.verdict is :permitted)
         == is_safe(window.period, unit, others, peaks, request.limit)
+      and is_explained(window, unit, others, peaks, request.limit)
   } by {
     judged_rightly(window, unit, others, peaks, request, outlook)
   }
@@ -173,21 +221,32 @@ fn weeks_from(first: Date, weeks: Weeks) -> Period? {
 fn judge(period: Period, unit: Unit, outlook: Outlook, limit: Percent) -> Window {
   claim result.period == period and is_judged(result, unit, outlook, limit)
 
-  dates = period.dates()
   days = outlook.days.filter(day => period.has(day.peak.date))
-  verdict: Verdict = if dates.first_where(date => not days.any(day => day.peak.date == date))
-      is some(gap) {
-    :no_forecast(gap)
-  } else if dates.first_where(date => unit.is_out_on(date)) is some(clash) {
-    :already_out(clash)
-  } else if days.first_where(day => not is_within(day.risk, outlook.denominator, limit))
-      is some(risky) {
-    :over_limit(risky.peak.date)
-  } else {
-    :permitted
+  verdict = verdict_on(period, unit, days, outlook.denominator, limit)
+  Window { period, days, total: forecast.total_risk(days), verdict }
+}
+
+// `days` has the period's forecast days, in any order.
+fn verdict_on(
+  period: Period,
+  unit: Unit,
+  days: [Day],
+  denominator: Integer,
+  limit: Percent,
+) -> Verdict {
+  proved require every day in days { covers(period, day.peak.date) }
+  claim follows_from(result, period, unit, days, denominator.value(), limit)
+
+  dates = period.dates()
+  if dates.first_where(date => not days.any(day => day.peak.date == date)) is some(gap) {
+    return :no_forecast(gap)
   }
 
-  Window { period, days, total: forecast.total_risk(days), verdict }
+  if dates.first_where(date => unit.is_out_on(date)) is some(clash) { return :already_out(clash) }
+
+  too_risky = days.filter(day => not is_within(day.risk, denominator, limit))
+  risky = too_risky.min_by(day => day.peak.date.day_number()) else return :permitted
+  :over_limit(risky.peak.date)
 }
 
 fn is_within(risk: Risk, denominator: Integer, limit: Percent) -> Bool {

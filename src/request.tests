@@ -37,6 +37,12 @@ test "one bad day rules out a week that's otherwise the safest" {
   expect decision.start() == date("2027-02-22")
 }
 
+test "a refusal names the first day over the limit, whatever order the peaks are in" {
+  peaks = forecast_of([[0, 0, 51, 0, 0, 51, 0]])
+  expect ask_for_gas(each(peaks, peaks.reversed()), one_week(4)).verdicts()
+    == [:over_limit(date("2027-02-17"))]
+}
+
 test "the least risky week has the fewest expected days short, then the least missing, then is first" {
   expect ask_for_gas(forecast_of([[50; 7], [0, 0, 0, 100, 0, 0, 0]]), one_week(10)).start()
     == date("2027-02-22")

@@ -5,16 +5,68 @@ spec fn is_judged(window: Window, unit: Unit, outlook: Outlook, limit: Percent) 
   window.days == outlook.days.filter(day => covers(window.period, day.peak.date))
     and window.total.shortfall.value() == window.days.sum(day => day.risk.shortfall.value())
     and window.total.missing.value() == window.days.sum(day => day.risk.missing.value())
-    and (window.verdict is :permitted)
-      == ((every date: Date {
-        if covers(window.period, date) {
-          (any day in window.days { day.peak.date == date })
-            and not is_under_maintenance(unit, date)
-        }
+    and follows_from(
+      window.verdict,
+      window.period,
+      unit,
+      window.days,
+      outlook.denominator.value(),
+      limit,
+    )
+}
+
+spec fn has_day(days: [Day], date: Date) -> Bool {
+  any day in days { day.peak.date == date }
+}
+
+spec fn is_under(day: Day, denominator: Int, limit: Percent) -> Bool {
+  day.risk.shortfall.value() * hundred_percent <= denominator * limit.units
+}
+
+// This is `is_explained` and `is_safe`, in terms of the window's own days.
+spec fn follows_from(
+  verdict: Verdict,
+  period: Period,
+  unit: Unit,
+  days: [Day],
+  denominator: Int,
+  limit: Percent,
+) -> Bool {
+  is_forecast = every date: Date {
+    if covers(period, date) { has_day(days, date) }
+  }
+
+  is_free = every date: Date {
+    if covers(period, date) { not is_under_maintenance(unit, date) }
+  }
+
+  match verdict {
+    :permitted => is_forecast
+      and is_free
+      and (every day in days {
+        if covers(period, day.peak.date) { is_under(day, denominator, limit) }
       })
-        and (every day in window.days {
-          day.risk.shortfall.value() * hundred_percent <= outlook.denominator.value() * limit.units
-        }))
+    :no_forecast(gap) => covers(period, gap)
+      and not has_day(days, gap)
+      and (every date: Date {
+        if leads_up_to(period, date, gap) { has_day(days, date) }
+      })
+    :already_out(clash) => is_forecast
+      and covers(period, clash)
+      and is_under_maintenance(unit, clash)
+      and (every date: Date {
+        if leads_up_to(period, date, clash) { not is_under_maintenance(unit, date) }
+      })
+    :over_limit(risky) => is_forecast
+      and is_free
+      and covers(period, risky)
+      and (any day in days {
+        day.peak.date == risky and not is_under(day, denominator, limit)
+      })
+      and (every day in days {
+        if leads_up_to(period, day.peak.date, risky) { is_under(day, denominator, limit) }
+      })
+  }
 }
 
 proof fn judged_rightly(
@@ -32,6 +84,7 @@ proof fn judged_rightly(
   require every day in outlook.days { is_true(day, outlook.denominator.value(), others) }
   claim is_measured(window, outlook.denominator.value(), others, peaks)
   claim (window.verdict is :permitted) == is_safe(window.period, unit, others, peaks, request.limit)
+  claim is_explained(window, unit, others, peaks, request.limit)
 
   peaks_of_days_in(outlook.days, window.period)
   inner_period_decides(peaks, request.allowed, window.period)
@@ -43,9 +96,12 @@ proof fn judged_rightly(
   }
 
   prove every day in window.days { covers(window.period, day.peak.date) and peaks.has(day.peak) }
+  prove every date: Date {
+    if covers(window.period, date) { has_day(window.days, date) == has_forecast(peaks, date) }
+  }
+
   prove every day in window.days {
-    (day.risk.shortfall.value() * hundred_percent
-        <= outlook.denominator.value() * request.limit.units)
+    is_under(day, outlook.denominator.value(), request.limit)
       == meets_limit(others, day.peak, request.limit)
   } by {
     limit_is_exact(day, outlook.denominator.value(), others, request.limit)
@@ -65,8 +121,7 @@ proof fn inner_period_decides(peaks: [Peak], outer: Period, inner: Period) {
 
 proof fn limit_is_exact(day: Day, denominator: Int, units: [Unit], limit: Percent) {
   require denominator > 0, is_true(day, denominator, units)
-  claim (day.risk.shortfall.value() * hundred_percent <= denominator * limit.units)
-    == meets_limit(units, day.peak, limit)
+  claim is_under(day, denominator, limit) == meets_limit(units, day.peak, limit)
 }
 
 proof fn limit_needs_capacity(units: [Unit], peak: Peak, limit: Percent) {
