@@ -116,10 +116,15 @@ pub spec fn is_measured(window: Window, denominator: Int, others: [Unit], peaks:
     and window.total.missing.value() == window.days.sum(day => day.risk.missing.value())
 }
 
-pub spec fn is_no_riskier(one: Risk, other: Risk) -> Bool {
-  one.shortfall.value() < other.shortfall.value()
-    or (one.shortfall.value() == other.shortfall.value()
-      and one.missing.value() <= other.missing.value())
+// Windows rank by their expected days short, then their expected missing power, then their start.
+pub spec fn ranks_no_lower(one: Window, other: Window) -> Bool {
+  if one.total.shortfall.value() != other.total.shortfall.value() {
+    one.total.shortfall.value() < other.total.shortfall.value()
+  } else if one.total.missing.value() != other.total.missing.value() {
+    one.total.missing.value() < other.total.missing.value()
+  } else {
+    epoch_day(one.period.first) <= epoch_day(other.period.first)
+  }
 }
 
 // The request is for `units[at]`, so the rest of the fleet has to meet the peaks.
@@ -134,12 +139,13 @@ pub fn decide(units: [Unit], at: Int, peaks: [Peak], request: Request) -> Decisi
       and chosen.verdict is :permitted
   }
 
-  // No safe window is overlooked, and none is less risky than the approved one.
+  // No safe window is overlooked, and none is less risky than the approved one, or as risky and
+  // earlier.
   claim every period: Period {
     if fits(period, request)
         and is_safe(period, units[at], units.without(at), peaks, request.limit) {
       result.approved is some(chosen) and any window in result.windows {
-        window.period == period and is_no_riskier(chosen.total, window.total)
+        window.period == period and ranks_no_lower(chosen, window)
       }
     }
   }
@@ -253,26 +259,26 @@ fn is_within(risk: Risk, denominator: Integer, limit: Percent) -> Bool {
   risk.shortfall.mul_int(hundred_percent).compare(denominator.mul_int(limit.units)) <= 0
 }
 
-// Of windows that tie, this keeps the first.
 fn least_risky(windows: [Window]) -> Window? {
   claim if result is some(chosen) { chosen.verdict is :permitted and windows.has(chosen) }
   claim every window in windows {
-    if window.verdict is :permitted {
-      result is some(chosen) and is_no_riskier(chosen.total, window.total)
-    }
+    if window.verdict is :permitted { result is some(chosen) and ranks_no_lower(chosen, window) }
   }
 
   var best: Window? = none
   for window in windows {
     if window.verdict is not :permitted { continue }
-    if best is some(leader) and not is_safer(window.total, leader.total) { continue }
+    if best is some(leader) and not is_better(window, leader) { continue }
     best = window
   }
 
   best
 }
 
-fn is_safer(one: Risk, other: Risk) -> Bool {
-  order = one.shortfall.compare(other.shortfall)
-  order < 0 or (order == 0 and one.missing.compare(other.missing) < 0)
+fn is_better(one: Window, other: Window) -> Bool {
+  by_chance = one.total.shortfall.compare(other.total.shortfall)
+  if by_chance != 0 { return by_chance < 0 }
+  by_missing = one.total.missing.compare(other.total.missing)
+  if by_missing != 0 { return by_missing < 0 }
+  one.period.first.day_number() < other.period.first.day_number()
 }

@@ -50,6 +50,12 @@ test "the least risky week has the fewest expected days short, then the least mi
     == date("2027-02-22")
 }
 
+test "the earliest window wins a tie, whatever order the peaks are in" {
+  peaks = forecast_of([[50; 7], [40; 7], [40; 7], [40; 7]])
+  shuffled = each(peaks, peaks.reversed(), peaks[14..] + peaks[..14])
+  expect ask_for_gas(shuffled, one_week(10)).start() == date("2027-02-22")
+}
+
 test "other units' planned outages count against a window" {
   decision = ask_for_gas(forecast_of([[1; 7], [50; 7]]), one_week(10), "Coal,2027-02-21,2027-02-21")
   expect decision.verdicts() == [:over_limit(date("2027-02-21")), :permitted]
