@@ -128,6 +128,7 @@ fn with_state(take so_far: List<Row>, others: [Row], power: Kilowatts, weight: I
 // Divided by the table's denominator, these are the chance of a shortfall and the expected missing
 // kilowatts.
 pub data Risk { shortfall: Integer, missing: Integer }
+  where not shortfall.negative, not missing.negative
 
 pub fn Table.risk(self, demand: Kilowatts) -> Risk {
   claim result.shortfall.value() == over_outcomes(@supplies, :shortfall, demand)

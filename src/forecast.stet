@@ -14,7 +14,7 @@ pub data Peak { date: Date, demand: Kilowatts }
 pub data Day { peak: Peak, risk: Risk }
 
 // Every day's risk has the same denominator.
-pub data Outlook { days: List<Day>, denominator: Integer }
+pub data Outlook { days: List<Day>, denominator: Integer } where denominator.sign() > 0
 
 // The day's risk, over `denominator`, is what trying every outcome of the units in service gives.
 pub spec fn is_true(day: Day, denominator: Int, units: [Unit]) -> Bool {
@@ -26,7 +26,6 @@ pub spec fn is_true(day: Day, denominator: Int, units: [Unit]) -> Bool {
 }
 
 pub fn assess(units: [Unit], peaks: [Peak]) -> Outlook {
-  claim result.denominator.value() > 0
   claim result.days.size == peaks.size
   claim every at, day in result.days {
     day.peak == peaks[at] and is_true(day, result.denominator.value(), units)

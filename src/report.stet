@@ -74,6 +74,8 @@ pub fn answer(unit: Unit, asked: Request, decision: Decision, precision: Precisi
 }
 
 fn window_lines(windows: [Window], denominator: Integer, precision: Precision) -> Text {
+  proved require denominator.value() > 0
+
   var lines: List<List<Text>> = [["Window", "Worst day", "Expected days short", "Verdict"]]
   for window in windows {
     // Figures for only some of a window's days would make it look safer than it may be.
@@ -111,6 +113,8 @@ fn verdict_text(verdict: Verdict) -> Text {
 }
 
 fn day_lines(days: [Day], denominator: Integer, precision: Precision) -> Text {
+  proved require denominator.value() > 0
+
   var lines: List<List<Text>> = [["Date", "Peak MW", "Shortfall chance", "Expected missing MW"]]
   for day in days {
     lines.push([

@@ -25,6 +25,7 @@ pub data Window { period: Period, days: List<Day>, total: Risk, verdict: Verdict
 
 // `approved` is none if the request is refused. The risks are all over `denominator`.
 pub data Decision { windows: List<Window>, approved: Window?, denominator: Integer }
+  where denominator.sign() > 0
 
 // The period is as many weeks as were asked for, from a Monday, inside the allowed dates.
 pub spec fn fits(period: Period, request: Request) -> Bool {
@@ -169,7 +170,6 @@ pub fn decide(units: [Unit], at: Int, peaks: [Peak], request: Request) -> Decisi
     }
   }
 
-  claim result.denominator.value() > 0
   claim every window in result.windows {
     is_measured(window, result.denominator.value(), units.without(at), peaks)
   }
