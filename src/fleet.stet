@@ -15,6 +15,7 @@ pub fn Period.has(self, date: Date) -> Bool {
 
 pub fn Period.dates(self) -> List<Date> {
   claim every date: Date { result.has(date) == covers(self, date) }
+  claim result.size == max(0, time.epoch_day(@last) - time.epoch_day(@first) + 1)
   claim every at, date in result { time.epoch_day(date) == time.epoch_day(@first) + at }
 
   @first.through(@last)
@@ -33,6 +34,10 @@ pub const calendar = Period {
 
 // A week runs from Monday to Sunday, unless the calendar begins or ends first.
 pub fn week_of(date: Date) -> Period {
+  claim covers(result, date) and time.epoch_day(result.last) - time.epoch_day(result.first) < 7
+  claim time.weekday_of(result.first) == 1 or result.first == calendar.first
+  claim time.weekday_of(result.last) == 7 or result.last == calendar.last
+
   sunday = date.plus_days(7 - date.weekday()) else calendar.last
   Period { first: date.monday(), last: sunday }
 }

@@ -9,16 +9,12 @@ import ./fleet { Period, Unit, supplies_on }
 import ./forecast { Day, Outlook }
 import ./quantities { megawatts_text, percent_text }
 import ./request { Decision, Request, Verdict, Window }
+import ./stretches
 
 // A week has one table, unless an outage begins or ends partway through it.
 pub fn week_tables(units: [Unit], date: Date, precision: Precision) -> Text {
-  dates = fleet.week_of(date).dates()
-  dates
-    .chunks_by(day => names_out_on(units, day))
-    .map(
-      days => capacity_table(units, Period { first: days[0], last: days[days.size - 1] }, precision)
-    )
-    .join("\n")
+  parts = stretches.split(units, fleet.week_of(date))
+  parts.map(period => capacity_table(units, period, precision)).join("\n")
 }
 
 fn capacity_table(units: [Unit], period: Period, precision: Precision) -> Text {
