@@ -56,3 +56,15 @@ proof fn last_zero_can_go(text: [u8], numerator: Int, denominator: Int) {
   claim shows(text[..text.size - 1], numerator, denominator)
   claim text[..text.size - 1].has('.')
 }
+
+pub proof fn equal_fractions_show_alike(
+  text: [u8],
+  numerator: Int,
+  denominator: Int,
+  other_numerator: Int,
+  other_denominator: Int,
+) {
+  require denominator > 0, other_denominator > 0
+  require numerator * other_denominator == other_numerator * denominator
+  claim if shows(text, numerator, denominator) { shows(text, other_numerator, other_denominator) }
+}

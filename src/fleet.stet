@@ -81,6 +81,12 @@ pub fn supplies_on(units: [Unit], date: Date) -> List<Supply> {
   units.map(unit => unit.supply_on(date))
 }
 
+pub fn names_out_on(units: [Unit], date: Date) -> List<Text> {
+  claim result == units.filter(unit => is_under_maintenance(unit, date)).map(unit => unit.name)
+
+  units.filter(unit => unit.is_out_on(date)).map(unit => unit.name)
+}
+
 pub spec fn as_scheduled(unit: Unit, date: Date) -> Supply {
   scale = unit.supply.odds.scale
   idle = Supply { ..unit.supply, odds: Odds { full: 0, partial: 0, out: scale, scale } }

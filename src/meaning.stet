@@ -28,6 +28,12 @@ pub spec fn over_outcomes(supplies: [Supply], measure: Measure, demand: Int) -> 
     + last.odds.out * over_outcomes(others, measure, unmet(demand, 0))
 }
 
+// The weight of the outcomes that give just `power`: they're short of one kilowatt more, and not of
+// that.
+pub spec fn exactly(supplies: [Supply], power: Int) -> Int {
+  over_outcomes(supplies, :shortfall, power + 1) - over_outcomes(supplies, :shortfall, power)
+}
+
 // The weight that stands for a chance of one.
 pub spec fn total_weight(supplies: [Supply]) -> Int {
   claim result > 0

@@ -3,35 +3,25 @@ import big { Integer }
 import printf
 import time { Date }
 import unicode
-import ./capacity { Table }
 import ./figures { Precision, chance_text, expected_days_text, expected_power_text }
-import ./fleet { Period, Unit, supplies_on }
+import ./fleet { Period, Unit, names_out_on }
 import ./forecast { Day, Outlook }
 import ./quantities { megawatts_text, percent_text }
 import ./request { Decision, Request, Verdict, Window }
-import ./stretches
+import ./sheets { Sheet }
 
-// A week has one table, unless an outage begins or ends partway through it.
 pub fn week_tables(units: [Unit], date: Date, precision: Precision) -> Text {
-  parts = stretches.split(units, fleet.week_of(date))
-  parts.map(period => capacity_table(units, period, precision)).join("\n")
+  sheets.for_week(units, date, precision).map(sheet => capacity_table(sheet, precision)).join("\n")
 }
 
-fn capacity_table(units: [Unit], period: Period, precision: Precision) -> Text {
-  combined = Table.of(supplies_on(units, period.first))
+fn capacity_table(sheet: Sheet, precision: Precision) -> Text {
   var lines: List<List<Text>> = [["Available MW", "Chance", "Chance of less"]]
-  var total = Integer.from_int(0)
-  for row in combined.rows {
-    lines.push([
-      megawatts_text(row.power),
-      chance_text(row.weight, combined.denominator, precision),
-      chance_text(total, combined.denominator, precision),
-    ])
-    total = total.add(row.weight)
+  for level in sheet.levels {
+    lines.push([megawatts_text(level.power), level.chance, level.chance_of_less])
   }
 
-  lines.push(["Total", chance_text(total, combined.denominator, precision)])
-  heading(units, period)
+  lines.push(["Total", sheet.total])
+  heading(sheet.period, sheet.out)
     + unicode.format_table(lines, [:right, figure_side(precision), figure_side(precision)])
 }
 
@@ -42,7 +32,10 @@ pub fn daily_risks(units: [Unit], outlook: Outlook, precision: Precision) -> Tex
     day => (day.peak.date.monday(), names_out_on(units, day.peak.date))
   ) {
     period = Period { first: days[0].peak.date, last: days[days.size - 1].peak.date }
-    sections.push(heading(units, period) + day_lines(days, outlook.denominator, precision))
+    sections.push(
+      heading(period, names_out_on(units, period.first))
+        + day_lines(days, outlook.denominator, precision)
+    )
   }
 
   expected_days =
@@ -132,12 +125,7 @@ fn figure_side(precision: Precision) -> unicode.Align {
   }
 }
 
-fn heading(units: [Unit], period: Period) -> Text {
-  names = names_out_on(units, period.first)
+fn heading(period: Period, names: [Text]) -> Text {
   list = if names.is_empty() { "none" } else { printf.replace_control_chars(names.join(", ")) }
   "{period}, under maintenance: {list}\n"
-}
-
-fn names_out_on(units: [Unit], date: Date) -> List<Text> {
-  units.filter(unit => unit.is_out_on(date)).map(unit => unit.name)
 }
