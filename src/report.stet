@@ -3,7 +3,7 @@ import big { Integer }
 import printf
 import time { Date }
 import unicode
-import ./figures { Precision, chance_text, expected_days_text, expected_power_text }
+import ./figures { Precision, chance_text, expected_days_text, expected_power_text, shows }
 import ./fleet { Period, Unit, names_out_on }
 import ./forecast { Day, Outlook }
 import ./quantities { megawatts_text, percent_text }
@@ -66,26 +66,49 @@ fn window_lines(windows: [Window], denominator: Integer, precision: Precision) -
   proved require denominator.value() > 0
 
   var lines: List<List<Text>> = [["Window", "Worst day", "Expected days short", "Verdict"]]
-  for window in windows {
-    // Figures for only some of a window's days would make it look safer than it may be.
-    (worst, total) = if window.verdict is :no_forecast(_) {
-      (Text("-"), Text("-"))
-    } else {
-      (
-        chance_text(worst_shortfall(window.days), denominator, precision),
-        expected_days_text(window.total.shortfall, denominator, precision),
-      )
-    }
-
-    lines.push(["{window.period}", worst, total, verdict_text(window.verdict)])
-  }
-
+  for window in windows { lines.push(window_cells(window, denominator, precision)) }
   unicode.format_table(lines, [:left, figure_side(precision), figure_side(precision)])
 }
 
+fn window_cells(window: Window, denominator: Integer, precision: Precision) -> List<Text> {
+  proved require denominator.value() > 0
+  claim result.size == 4
+
+  // Figures for only some of a window's days would make it look safer than it may be.
+  claim if window.verdict is :no_forecast(_) {
+    result[1] == "-" and result[2] == "-"
+  } else {
+    shows(result[1], 100 * highest_shortfall(window.days), denominator.value())
+      and shows(result[2], window.total.shortfall.value(), denominator.value())
+  }
+
+  (worst, total) = if window.verdict is :no_forecast(_) {
+    (Text("-"), Text("-"))
+  } else {
+    (
+      chance_text(worst_shortfall(window.days), denominator, precision),
+      expected_days_text(window.total.shortfall, denominator, precision),
+    )
+  }
+
+  ["{window.period}", worst, total, verdict_text(window.verdict)]
+}
+
+spec fn highest_shortfall(days: [Day]) -> Int {
+  claim result >= 0 and every day in days { day.risk.shortfall.value() <= result }
+  claim days.is_empty() or any day in days { day.risk.shortfall.value() == result }
+
+  last = days.last() else return 0
+  max(highest_shortfall(days[..days.size - 1]), last.risk.shortfall.value())
+}
+
 fn worst_shortfall(days: [Day]) -> Integer {
+  claim result.value() == highest_shortfall(days)
+
   var worst = Integer.from_int(0)
-  for day in days {
+  for done, day in days {
+    invariant worst.value() == highest_shortfall(days[..done])
+
     if day.risk.shortfall.compare(worst) > 0 { worst = day.risk.shortfall }
   }
 
@@ -105,16 +128,22 @@ fn day_lines(days: [Day], denominator: Integer, precision: Precision) -> Text {
   proved require denominator.value() > 0
 
   var lines: List<List<Text>> = [["Date", "Peak MW", "Shortfall chance", "Expected missing MW"]]
-  for day in days {
-    lines.push([
-      "{day.peak.date}",
-      megawatts_text(day.peak.demand),
-      chance_text(day.risk.shortfall, denominator, precision),
-      expected_power_text(day.risk.missing, denominator, precision),
-    ])
-  }
-
+  for day in days { lines.push(day_cells(day, denominator, precision)) }
   unicode.format_table(lines, [:left, :right, figure_side(precision), figure_side(precision)])
+}
+
+fn day_cells(day: Day, denominator: Integer, precision: Precision) -> List<Text> {
+  proved require denominator.value() > 0
+  claim result.size == 4
+  claim shows(result[2], 100 * day.risk.shortfall.value(), denominator.value())
+  claim shows(result[3], day.risk.missing.value(), 1000 * denominator.value())
+
+  [
+    "{day.peak.date}",
+    megawatts_text(day.peak.demand),
+    chance_text(day.risk.shortfall, denominator, precision),
+    expected_power_text(day.risk.missing, denominator, precision),
+  ]
 }
 
 // Exact figures differ in length, and may be hundreds of digits long.
