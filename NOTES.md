@@ -21,6 +21,7 @@
 - A unit or a forecast day that's listed twice is refused, and so is an outage for an unknown unit or one that ends before it begins. A unit's outages may overlap.
 - units.csv and peaks.csv each need at least one row. outages.csv has to exist, so that a misnamed file can't pass for having no outages. `capacity` doesn't read peaks.csv.
 - Peaks may be in any order, and may skip days. A window isn't listed at all if its Monday has no forecast, or it runs past the forecast's last day.
+- `days` has a heading for each part of a week, from its first forecast day to its last. The same units are under maintenance on every date between them, even one that has no forecast.
 - A window's verdict gives one reason, with the first day that it applies to: no forecast, or else already out, or else over the limit.
 - Today's date plays no part, so a window in the past can be approved unless `--from` rules it out.
 - Only a figure that's exactly zero is printed as zero. One that's too small to show is printed with `<`.

@@ -96,6 +96,17 @@ test "days prints each day's risk, from the table that's in force" with scenario
   })
 }
 
+test "a heading of days doesn't span an outage on days that have no forecast" with scenarios {
+  with_tool(() => {
+    write_file("grid/outages.csv", outages_header + "Coal,2027-03-02,2027-03-02\n")
+    write_file("grid/peaks.csv", peaks_header + "2027-03-01,0\n2027-03-03,0\n2027-03-05,0\n")
+    expect run_command("days grid").stdout.lines().filter(line => line.contains("maintenance")) == [
+      "2027-03-01, under maintenance: none",
+      "2027-03-03 to 2027-03-05, under maintenance: none",
+    ]
+  })
+}
+
 // Four weeks from March 1. Coal is out for the second weekend, and March 24 has no forecast.
 fn write_march() {
   var rows = copy peaks_header

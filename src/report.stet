@@ -9,6 +9,7 @@ import ./forecast { Day, Outlook }
 import ./quantities { megawatts_text, percent_text }
 import ./request { Decision, Request, Verdict, Window }
 import ./sheets { Sheet }
+import ./stretches
 
 pub fn week_tables(units: [Unit], date: Date, precision: Precision) -> Text {
   sheets.for_week(units, date, precision).map(sheet => capacity_table(sheet, precision)).join("\n")
@@ -28,9 +29,7 @@ fn capacity_table(sheet: Sheet, precision: Precision) -> Text {
 // Lists the days under a heading for each of the tables that they come from.
 pub fn daily_risks(units: [Unit], outlook: Outlook, precision: Precision) -> Text {
   var sections = List<Text>()
-  for days in outlook.days.chunks_by(
-    day => (day.peak.date.monday(), names_out_on(units, day.peak.date))
-  ) {
+  for days in outlook.days.chunks_by(day => stretches.around(units, day.peak.date)) {
     period = Period { first: days[0].peak.date, last: days[days.size - 1].peak.date }
     sections.push(
       heading(period, names_out_on(units, period.first))

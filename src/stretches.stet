@@ -47,3 +47,11 @@ pub fn split(units: [Unit], whole: Period) -> List<Period> {
 
   parts + [current]
 }
+
+// Returns the part of its week that `date` is in.
+pub fn around(units: [Unit], date: Date) -> Period {
+  claim covers(result, date) and is_stretch(units, result)
+
+  split(units, fleet.week_of(date)).first_where(part => part.has(date))
+    else panic("a week's parts cover it")
+}
