@@ -2,6 +2,8 @@
 // hand.
 import server/scenarios { CommandResult, run_command, write_file }
 import ./helpers { outages_header, peaks_header, units_header }
+import ./model { DayIndex, Forecast, Station, date_of }
+import ./model_output { lines_of }
 
 // March 1, 2027 is a Monday.
 fn with_tool(scene: fn()) {
@@ -215,5 +217,52 @@ test "the README's example" with scenarios {
     expect answer.contains("\nApproved: 2027-07-19 to 2027-07-25\n")
     expect answer.contains("\n2027-07-20     1310         1.917821%                2.771\n")
     expect run_command("days example").stdout.ends_with("shortfall: 0.35658655 of 28\n")
+  })
+}
+
+fn with_grid(stations: [Station], peak_rows: Str, scene: fn()) {
+  scenarios.run(main, autostart: false, () => {
+    write_file("grid/units.csv", units_header + model.unit_rows(stations))
+    write_file("grid/outages.csv", outages_header + model.outage_rows(stations))
+    write_file("grid/peaks.csv", peaks_header + peak_rows)
+    scene()
+  })
+}
+
+fn check_command(command: Str, is_exact: Bool, lines: [Text], exit_code: u8 = 0) {
+  ended = run_command(if is_exact { "{command} --exact" } else { "{command}" })
+  expect lines_of(ended.stdout) == lines
+  expect ended.exit_code == exit_code and ended.stderr == ""
+}
+
+test "capacity prints what the model does" (
+  one: Station,
+  more: List<Station>,
+  day: DayIndex,
+  is_exact: Bool,
+) with scenarios {
+  stations = [one] + more.first_items(model.most_stations - 1)
+  with_grid(stations, "", () => {
+    check_command(
+      "capacity grid {date_of(day)}",
+      is_exact,
+      model_output.capacity(stations, day, is_exact),
+    )
+  })
+}
+
+test "days prints what the model does" (
+  one: Station,
+  more: List<Station>,
+  drawn: Forecast,
+  is_exact: Bool,
+) with scenarios {
+  stations = [one] + more.first_items(model.most_stations - 1)
+  with_grid(stations, drawn.rows(), () => {
+    check_command(
+      "days grid",
+      is_exact,
+      model_output.daily_risks(stations, drawn.peaks(), is_exact),
+    )
   })
 }

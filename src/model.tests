@@ -39,8 +39,8 @@ pub fn Station.is_away(self, day: Int) -> Bool {
 pub const most_stations = 4
 pub const certain = 256
 
-// Returns the chance of a shortfall and the expected missing megawatts, both in 256ths.
-pub fn risk_on(stations: [Station], day: Int, peak: Int) -> (Int, Int) {
+// Lists the megawatts and the chance, in 256ths, of every way that the stations could run.
+pub fn outcomes_on(stations: [Station], day: Int) -> List<(Int, Int)> {
   var outcomes: List<(Int, Int)> = [(0, certain)]
   for station in stations {
     if station.is_away(day) { continue }
@@ -50,7 +50,12 @@ pub fn risk_on(stations: [Station], day: Int, peak: Int) -> (Int, Int) {
     )
   }
 
-  short = outcomes.filter(outcome => outcome.0 < peak)
+  outcomes
+}
+
+// Returns the chance of a shortfall and the expected missing megawatts, both in 256ths.
+pub fn risk_on(stations: [Station], day: Int, peak: Int) -> (Int, Int) {
+  short = outcomes_on(stations, day).filter(outcome => outcome.0 < peak)
   (short.sum(outcome => outcome.1), short.sum(((power, chance)) => (peak - power) * chance))
 }
 
@@ -77,6 +82,34 @@ pub fn outage_rows(stations: [Station]) -> Text {
   }
 
   rows
+}
+
+type Fives = Int where 0 <= it <= 12
+
+// Four weeks of peaks, less a few days. The rows begin at `first_row`, and wrap around.
+pub data Forecast {
+  fives: [Fives; 28],
+  gaps: [DayIndex?; 2],
+  first_row: DayIndex,
+  is_reversed: Bool,
+}
+
+// The megawatts for each day from day 0, or none for a gap.
+pub fn Forecast.peaks(self) -> List<Int?> {
+  List.filled_by(28, day => if @gaps.has(day) { none } else { 5 * @fives[day] })
+}
+
+// The rows of peaks.csv.
+pub fn Forecast.rows(self) -> Text {
+  peaks = @peaks()
+  var rows = List<Text>()
+  for row in 0..28 {
+    day = (@first_row + row) % 28
+    if peaks[day] is some(peak) { rows.push("{date_of(day)},{peak}\n") }
+  }
+
+  if @is_reversed { rows.reverse() }
+  rows.join("")
 }
 
 // Returns the first day of the best window for taking out `asking`. `peaks` has a peak or none for
