@@ -3,7 +3,7 @@
 import server/scenarios { CommandResult, run_command, write_file }
 import ./helpers { outages_header, peaks_header, units_header }
 import ./model { DayIndex, Forecast, Station, date_of }
-import ./model_output { lines_of }
+import ./model_output { Asked, lines_of }
 
 // March 1, 2027 is a Monday.
 fn with_tool(scene: fn()) {
@@ -265,4 +265,59 @@ test "days prints what the model does" (
       model_output.daily_risks(stations, drawn.peaks(), is_exact),
     )
   })
+}
+
+fn check_request(stations: [Station], at: Int, drawn: Forecast, asked: Asked, is_exact: Bool) {
+  command = "request grid U{at} {asked.options()}"
+  if asked.from is some(from) and asked.until is some(until) and until < from {
+    expect run_command(command) == refused("--until is before --from")
+    return
+  }
+
+  (lines, exit_code) = model_output.answer(stations, at, drawn.peaks(), asked, is_exact)
+  check_command(command, is_exact, lines, exit_code)
+}
+
+test "request prints what the model does" (
+  asking: Station,
+  more: List<Station>,
+  position: u8,
+  drawn: Forecast,
+  asked: Asked,
+  is_exact: Bool,
+) with scenarios {
+  others = more.first_items(model.most_stations)
+  at = Int(position) % (others.size + 1)
+  stations = others[..at] + [asking] + others[at..]
+  with_grid(stations, drawn.rows(), () => {
+    check_request(stations, at, drawn, asked, is_exact)
+
+    // Most drawn limits refuse every window. At 100%, there's usually a choice to be made.
+    check_request(stations, at, drawn, Asked { ..asked, limit: 16 }, is_exact)
+  })
+}
+
+// Drawn dates seldom fall right on a window's edge.
+test "--from and --until may be a window's own first and last days, and no nearer" with scenarios {
+  steady = Station {
+    partial_tens: 1,
+    extra_tens: 1,
+    out_quarters: 1,
+    partial_quarters: 1,
+    outages: [none, none],
+  }
+
+  level = Forecast { fives: [2; 28], gaps: [none, none], first_row: 0, is_reversed: true }
+  asked = Asked {
+    limit: 4,
+    weeks: each(1, 2),
+    from: each(none, 6, 7, 8),
+    until: each(none, 19, 20, 21),
+  }
+
+  with_grid(
+    [steady, steady],
+    level.rows(),
+    () => check_request([steady, steady], 0, level, asked, false),
+  )
 }

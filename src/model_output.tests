@@ -97,3 +97,101 @@ pub fn daily_risks(stations: [Station], peaks: [Int?], is_exact: Bool) -> List<T
   lines.push("Expected days of shortfall: {figure(chances, 8, is_exact)} of {count}")
   lines
 }
+
+type Weeks = Int where 1 <= it <= 3
+type Sixteenths = Int where 0 <= it <= 16
+
+// These run from a little before the forecast to a little after it.
+type EarlyDay = Int where -1 <= it <= 15
+type LateDay = Int where 12 <= it <= 28
+
+pub data Asked { limit: Sixteenths, weeks: Weeks, from: EarlyDay?, until: LateDay? }
+
+fn Asked.limit_text(self) -> Text { percent(16 * @limit, true) }
+
+pub fn Asked.options(self) -> Text {
+  var text = "--limit {@limit_text()}"
+  if @weeks > 1 { text.add(" --weeks {@weeks}") }
+  if @from is some(day) { text.add(" --from {date_of(day)}") }
+  if @until is some(day) { text.add(" --until {date_of(day)}") }
+  text
+}
+
+// Returns the lines and the exit code of a request for `stations[at]`.
+pub fn answer(
+  stations: [Station],
+  at: Int,
+  peaks: [Int?],
+  asked: Asked,
+  is_exact: Bool,
+) -> (List<Text>, u8) {
+  others = stations[..at] + stations[at + 1..]
+  length = if asked.weeks == 1 { Text("1 week") } else { "{asked.weeks} weeks" }
+  var lines: List<Text> = [
+    "Request: U{at} out for {length}, with a risk limit of {asked.limit_text()} a day",
+    "",
+  ]
+
+  last_forecast = peaks.find_last_where(peak => peak is not none) else panic("there's a peak")
+  (earliest, latest) = (asked.from else 0, min(asked.until else last_forecast, last_forecast))
+  var windows = List<Text>()
+  for start in 0..peaks.size by 7 {
+    days = days_from(start, asked.weeks)
+    if peaks[start] is not none and days.all(day => earliest <= day <= latest) {
+      windows.push(window_line(stations[at], others, peaks, days, 16 * asked.limit, is_exact))
+    }
+  }
+
+  if windows.is_empty() {
+    lines.push(
+      "Refused: the forecast doesn't cover {length} from a Monday, within the dates allowed"
+    )
+    return (lines, 1)
+  }
+
+  lines.push("Window Worst day Expected days short Verdict")
+  lines.append(windows)
+  lines.push("")
+
+  allowed =
+    List.filled_by(peaks.size, day => if earliest <= day <= latest { peaks[day] } else { none })
+  start = model.best_start(stations[at], others, allowed, asked.weeks, 16 * asked.limit) else {
+    lines.push("Refused: no window is permitted")
+    return (lines, 1)
+  }
+
+  days = days_from(start, asked.weeks)
+  lines.append(["Approved: {span(start, days[days.size - 1])}", "", "With U{at} out:"])
+  (lines + day_lines(others, peaks, days, is_exact), 0)
+}
+
+fn days_from(start: Int, weeks: Weeks) -> List<Int> {
+  List.filled_by(7 * weeks, day => start + day)
+}
+
+// `limit` is in 256ths.
+fn window_line(
+  asking: Station,
+  others: [Station],
+  peaks: [Int?],
+  days: [Int],
+  limit: Int,
+  is_exact: Bool,
+) -> Text {
+  period = span(days[0], days[days.size - 1])
+  if days.first_where(day => peaks[day] is none) is some(gap) {
+    return "{period} - - no forecast for {date_of(gap)}"
+  }
+
+  chances = days.map(day => risk_of(others, peaks, day).0)
+  verdict = if days.first_where(day => asking.is_away(day)) is some(clash) {
+    "already out on {date_of(clash)}"
+  } else if chances.find_where(chance => chance > limit) is some(risky) {
+    "over the limit on {date_of(days[risky])}"
+  } else {
+    Text("permitted")
+  }
+
+  worst = chances.max() else panic("a window has days")
+  "{period} {percent(worst, is_exact)} {figure(chances.sum(), 8, is_exact)} {verdict}"
+}
