@@ -50,6 +50,10 @@ pub fn with_outages(take units: List<Unit>, text: Str) -> List<Unit> {
 
 // Reads peaks.csv, and returns its days in order.
 pub fn read_peaks(text: Str) -> List<Peak> {
+  claim if succeeds {
+    every i in 1..result.size { result[i - 1].date <= result[i].date }
+  }
+
   var peaks = List<Peak>(), seen = Set<Date>()
   for line in read_lines(text, peak_columns) {
     peak = Peak { date: line.date("date"), demand: line.power("peak_mw") }

@@ -1,3 +1,4 @@
+import random
 import ./helpers { date, outages_header, peaks_header, units_header }
 
 fn units_mistake(rows: Str) -> Text {
@@ -75,4 +76,50 @@ test "a damaged file is read or refused, and never crashes" (position: u8, byte:
   at = Int(position) % bytes.size
   if byte is some(changed) { bytes[at] = changed } else { bytes.truncate(at) }
   _ = read_units(bytes.utf8_lossy()) catch _ { return }
+}
+
+type Thousandths = Int where 0 <= it <= 5_000_000
+
+// In units of the 16th decimal place of a percent.
+const whole_chance = 1_000_000_000_000_000_000
+type FineChance = Int where 0 <= it <= whole_chance
+
+fn with_places(units: Int, places: Size) -> Text {
+  "{units / 10.pow(places)}.{(units % 10.pow(places)).zero_pad(places)}"
+}
+
+// The model's stations have only round figures, and their columns are in the usual order.
+test "a unit is read to its last digit, with its columns in any order" (
+  powers: [Thousandths; 2],
+  cuts: [FineChance; 2],
+  seed: u64,
+) {
+  (partial_power, full_power) = (min(powers[0], powers[1]), max(powers[0], powers[1]))
+  (low, high) = (min(cuts[0], cuts[1]), max(cuts[0], cuts[1]))
+  var columns: List<(Text, Text)> = [
+    ("unit", "A"),
+    ("capacity_mw", with_places(full_power, 3)),
+    ("partial_mw", with_places(partial_power, 3)),
+    ("full_percent", with_places(low, 16)),
+    ("partial_percent", with_places(high - low, 16)),
+    ("out_percent", with_places(whole_chance - high, 16)),
+  ]
+
+  var rng = random.new(seed)
+  rng.shuffle(edit columns)
+  header = columns.map(column => column.0).join(",")
+  row = columns.map(column => column.1).join(",")
+
+  supply = read_units("{header}\n{row}\n")[0].supply
+  expect (supply.full_power, supply.partial_power) == (full_power, partial_power)
+  odds = supply.odds
+  expect whole_chance % odds.scale == 0
+  expect [odds.full, odds.partial, odds.out].map(weight => weight * (whole_chance / odds.scale))
+    == [low, high - low, whole_chance - high]
+}
+
+test "a column that's named twice is refused, so that neither is picked by chance" {
+  expect read_peaks(
+    "date,peak_mw,{each("peak_mw", " Peak_MW")}\n2027-03-01,500,1\n"
+  ) fails Mistake { message: "line 1: two columns have the same name" }
 }

@@ -2,9 +2,9 @@
 import cli
 import io
 import system
-import time { Date }
+import time { Date, epoch_day }
 import ./figures { Precision }
-import ./fleet { Period, Unit, calendar }
+import ./fleet { Period, Unit, calendar, covers }
 import ./forecast { Peak }
 import ./input
 import ./quantities
@@ -80,6 +80,15 @@ fn run_request(folder: Path, name: Str, terms: Terms, precision: Precision) -> O
 }
 
 fn Terms.request(self) -> Request {
+  // The allowed dates are just those from --from to --until, both included.
+  claim if succeeds {
+    every date: Date {
+      covers(result.allowed, date)
+        == ((if @from is some(first) { epoch_day(first) <= epoch_day(date) })
+          and (if @until is some(last) { epoch_day(date) <= epoch_day(last) }))
+    }
+  }
+
   limit = quantities.read_percent(@limit)
     else fail BadInput { message: "--limit has to be a percentage from 0 to 100, such as 0.5%" }
   allowed = Period { first: @from else calendar.first, last: @until else calendar.last }
