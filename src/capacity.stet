@@ -92,6 +92,7 @@ fn with_state(take so_far: List<Row>, others: [Row], power: Kilowatts, weight: I
 
   var merged = List<Row>(), next = 0
   for done, other in others {
+    // The rows stay in order, because the last one merged is below the next from either list.
     invariant 0 <= next <= so_far.size and is_tidy(merged)
     invariant if merged.last() is some(last) {
       (next == so_far.size or last.power < so_far[next].power)

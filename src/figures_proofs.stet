@@ -11,7 +11,6 @@ proof fn padded_number_reads_back(number: Int, width: Int) {
   claim digits_in(decimal(number).pad_start(width, '0')) == number
 
   zeros = repeated_byte('0', width - decimal(number).char_count())
-  decimal_back(number)
   leading_zeros_are_ignored(zeros, decimal(number))
 }
 
@@ -33,16 +32,7 @@ proof fn point_sets_places(whole: [u8], fraction: [u8]) {
   claim digits_in(whole + ['.'] + fraction) == digits_in(whole + fraction)
   claim places_in(whole + ['.'] + fraction) == fraction.size
 
-  if fraction.size > 0 {
-    point_sets_places(whole, fraction[..fraction.size - 1])
-  } else {
-    no_point_no_places(whole)
-  }
-}
-
-proof fn no_point_no_places(text: [u8]) {
-  require not text.has('.')
-  claim places_in(text) == 0
+  if fraction.size > 0 { point_sets_places(whole, fraction[..fraction.size - 1]) }
 }
 
 proof fn sign_is_ignored(text: [u8]) {

@@ -68,6 +68,7 @@ fn assess_with(shared: Table, units: [Unit], peaks: [Peak]) -> List<Day> {
 
     proof either_place_will_do(combined.supplies, changing, shared.supplies, units, done, peaks)
     if peaks.all(peak => unit.is_out_on(peak.date) == unit.is_out_on(first.date)) {
+      // So the first day can stand for all of them.
       prove every peak in peaks {
         as_scheduled(unit, peak.date) == as_scheduled(unit, first.date)
       }

@@ -105,9 +105,7 @@ fn worst_shortfall(days: [Day]) -> Integer {
   claim result.value() == highest_shortfall(days)
 
   var worst = Integer.from_int(0)
-  for done, day in days {
-    invariant worst.value() == highest_shortfall(days[..done])
-
+  for day in days {
     if day.risk.shortfall.compare(worst) > 0 { worst = day.risk.shortfall }
   }
 

@@ -83,7 +83,6 @@ fn levels_of(combined: Table, precision: Precision) -> (List<Level>, Text) {
   var levels = List<Level>(), total = Integer.from_int(0)
   for done, row in combined.rows {
     invariant total.value() == combined.rows[..done].sum(earlier => earlier.weight.value())
-    invariant total.value() >= 0
     invariant levels.size == done
     invariant every at, level in levels {
       level.power == combined.rows[at].power and is_true_level(level, combined.supplies)
@@ -105,7 +104,5 @@ fn levels_of(combined: Table, precision: Precision) -> (List<Level>, Text) {
     rows_are_the_possible_amounts(combined, power)
   }
 
-  total_text = chance_text(total, combined.denominator, precision)
-  proof figures.equal_fractions_show_alike(total_text, 100 * total.value(), total.value(), 100, 1)
-  (levels, total_text)
+  (levels, chance_text(total, combined.denominator, precision))
 }

@@ -1,14 +1,6 @@
 // Why a table's rows, and their running total, are the true chances on each day of a stretch.
 part of sheets
 
-proof fn rows_ascend(rows: [Row], low: Int, high: Int) {
-  require is_tidy(rows), 0 <= low < high < rows.size
-  decreases high
-  claim rows[low].power < rows[high].power
-
-  if low < high - 1 { rows_ascend(rows, low, high - 1) }
-}
-
 // A demand that falls between two rows is missed by all the rows before it, and by no others.
 proof fn short_rows_come_first(rows: [Row], count: Int, demand: Int) {
   require 0 <= count <= rows.size
@@ -30,11 +22,6 @@ proof fn row_is_exact(combined: Table, at: Int) {
   }
 
   rows = combined.rows
-  prove every i in 0..at { rows[i].power < rows[at].power } by { rows_ascend(rows, i, at) }
-  prove every i in at + 1..rows.size { rows[at].power < rows[i].power } by {
-    rows_ascend(rows, at, i)
-  }
-
   short_rows_come_first(rows, at, rows[at].power)
   short_rows_come_first(rows, at + 1, rows[at].power + 1)
 }
@@ -66,6 +53,8 @@ proof fn idle_units_change_no_level(levels: [Level], units: [Unit], date: Date) 
       100 * over_outcomes(running, :shortfall, level.power),
       total_weight(running),
     )
+
+    // The same reason covers the other column.
     figures.equal_fractions_show_alike(
       level.chance,
       100 * exactly(whole, level.power),
