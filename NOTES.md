@@ -11,9 +11,10 @@
 2. The figures are exact: the same as going through every way that the units could run, with nothing rounded before it's printed.
 3. Capacity exactly equal to demand counts as enough.
 4. A unit under maintenance contributes nothing.
-5. A request is approved only if every day of its window has a forecast, and stays within the risk limit with the unit out.
-6. If any window is permitted, the request is approved, and no permitted window is less risky than the one chosen.
+5. A window is approved, or listed as permitted, only if every day of it has a forecast, and stays within the risk limit with the unit out.
+6. If any window is permitted, the request is approved, and no permitted window is less risky than the one chosen, or as risky and earlier.
 7. A printed risk is never less than the true one.
+8. A capacity table is true of the units in service on every day under its heading.
 
 ## Other rules
 - Units fail independently of each other, and a forecast peak is taken as certain.

@@ -57,19 +57,35 @@ Dates are written as 2027-07-05. Megawatts may have 3 decimal places, and percen
 A table has a row for each total that could be available, so finer megawatts cost more. On four cores, a year for 200 units and 37 GW takes about 8 seconds and 450 MB in whole megawatts. In tenths it takes about 70 seconds and 4.5 GB, and each further decimal place may cost ten times as much again.
 
 ## What's proved
-These hold for any units, outages and peaks, once they've been read. src/meaning.stet defines the true figures, by trying each unit in each of its states.
+These hold for any units, outages and peaks, once they've been read, and whatever order the peaks are in. src/meaning.stet defines the true figures, by trying each unit in each of its states.
 
+**The risks**
 - Every capacity table totals exactly one.
 - Each day's shortfall chance and expected missing power are exactly the true ones, with the units under maintenance left out. Capacity equal to demand counts as enough.
-- An approved window has the length that was asked for, and lies within the allowed dates. Each of its days has a forecast, is free of the unit's planned outages, and is within the limit with the unit out.
-- If there's any such window then one is approved, and no other has fewer expected days short, or as few with less expected missing power.
-- Unless the limit is 100%, no window is approved in which a peak is above the capacity that's left in service.
 - A higher peak, or one unit fewer, never gives a lower shortfall chance.
 
-## What's only tested
-- Reading the files and the command line, finding a unit by name, and the exit codes.
-- All that's printed, including the rounded digits, the "Worst day" and "Chance of less" columns, where a week's table is split, and the reason that's given for refusing a window.
-- That the earliest window wins an exact tie.
-- That it doesn't crash. Indexes and the sizes of numbers are checked as it runs.
+**A request**
+- Every window that's judged has the length that was asked for, begins on a Monday, and lies within `--from` and `--until`.
+- A window is permitted exactly when each of its days has a forecast, is free of the unit's planned outages, and is within the limit with the unit out. No such window is left out.
+- Any other window's verdict gives a true reason, and the first day that it applies to.
+- If any window is permitted then one of them is approved. No other has fewer expected days short, or as few with less expected missing power, or ties on both and is earlier.
+- Unless the limit is 100%, no window is permitted in which a peak is above the capacity that's left in service.
 
-The tests also compare the daily risks and the approved window with a slow model, on generated fleets. test/state_year.sh runs the built program on a year for 200 units.
+**A week's tables**
+- The parts of a week follow each other from Monday to Sunday, and a new one begins only where the units under maintenance change.
+- On every day of a part, its table names just the units that are under maintenance, and lists just the amounts that the others could give, in order. "Chance" and "Chance of less" are the true ones, rounded up, and the total is 100%. (The claim about "Chance" leaves out one amount, 2^63 - 1 kilowatts.)
+
+**The digits**
+- The digits of a chance, an expected missing power or an expected number of days are never less than the fraction that they're made from, and are above it by less than one in the last place. So only zero is printed as zero. That holds with `--exact` too.
+- A day's line has that day's figures. A window's line has the chance on its worst day and the sum of its days' chances, or no figures if a day has no forecast.
+
+## What's only tested
+The proofs begin with the values that were read, and end with the text of each figure.
+
+- Reading the files and the command line, finding a unit by name, and the exit codes. It's proved only that the peaks come out in date order, and that a unit's odds equal its three percentages.
+- Passing the right units, days and options from one proved step to the next.
+- The layout: the headings, the order of the lines and columns, the dates, megawatts and words, and the signs `%` and `<`. That includes how `days` groups its days, and its last line.
+- That `--exact` leaves no digit out.
+- That it doesn't crash. Indexes, the sizes of numbers, and that no risk is negative are checked as it runs.
+
+The tests run all three commands on generated files and options, and compare every word and the exit code with a slow model's. Those grids have up to five units, in round figures. Other generated cases read a unit to its last decimal place, and read back figures whose denominators have over 100 digits. test/state_year.sh runs the built program on a year for 200 units.
