@@ -207,6 +207,22 @@ test "a file that's missing or wrong is named" with scenarios {
   })
 }
 
+test "ditto marks among the remarks can't hide a planned outage" with scenarios {
+  with_tool(() => {
+    write_march()
+    outages = """
+      unit,first_day,last_day,remarks
+      Hydro,2027-05-03,2027-05-04,overhaul
+      Hydro,2027-06-07,2027-06-08,"
+      Coal,2027-03-08,2027-03-14,"
+      """
+    write_file("grid/outages.csv", outages)
+    expect run_command("request grid Hydro --limit 10%") == refused(
+      `outages.csv: line 3: a quote (") runs past the end of the line, and may hide a row`
+    )
+  })
+}
+
 const example: [(Str, [u8])] = embed "../example/"
 
 // These figures were checked against a separate list of every outcome, in exact fractions.
