@@ -123,3 +123,58 @@ test "a column that's named twice is refused, so that neither is picked by chanc
     "date,peak_mw,{each("peak_mw", " Peak_MW")}\n2027-03-01,500,1\n"
   ) fails Mistake { message: "line 1: two columns have the same name" }
 }
+
+// A remark as someone might type it into the file, with no thought for CSV's rules on quotes.
+table Remark | typed: Str {
+  blank      | ""
+  plain      | "overhaul"
+  quoted     | `"boiler, turbine, and stack"`
+  ditto      | `"`
+  opened     | `"urgent`
+  inches     | `valve 12"`
+}
+
+// Adds a column, whose heading is the first of the remarks.
+fn with_remarks(text: Str, remarks: [Remark], position: Int) -> Text {
+  var remarked = ""
+  for at, line in text.lines() {
+    var cells = line.split(',').list()
+    cells.insert(position % (cells.size + 1), remarks[at].typed)
+    remarked.add("{cells.join(",")}\n")
+  }
+
+  remarked
+}
+
+fn check_remarks<T: Owned + Equal>(
+  text: Str,
+  remarks: [Remark],
+  position: Int,
+  parse: fn(Str) -> T fails Mistake,
+) {
+  found = parse(with_remarks(text, remarks, position)) catch _ {
+    expect remarks.any(remark => remark is :ditto | :opened | :inches)
+    return
+  }
+
+  expect found == parse(text)
+}
+
+test "whatever is typed among the remarks, each file is read in full or refused" (
+  remarks: [Remark; 4],
+  position: u8,
+) {
+  units = units_header + [1, 2, 3].map(n => "U{n},{n}00,50,90,6,4\n").join("")
+  check_remarks(units, remarks, position, read_units)
+  outages = outages_header + [1, 2, 3].map(n => "Koradi 8,2027-0{n}-01,2027-0{n}-09\n").join("")
+  check_remarks(outages, remarks, position, text => with_outages(koradi(), text))
+  peaks = peaks_header + [1, 2, 3].map(n => "2027-03-0{n},{n}00\n").join("")
+  check_remarks(peaks, remarks, position, read_peaks)
+}
+
+test "a heading or a remark that a spreadsheet has wrapped is still read" {
+  text =
+    "unit,first_day,last_day,\"Work\nplanned\"\nKoradi 8,2027-03-01,2027-03-02,\"Boiler,\nstack\"\n"
+  expect with_outages(koradi(), text)[0].outages
+    == [Period { first: date("2027-03-01"), last: date("2027-03-02") }]
+}
