@@ -20,6 +20,7 @@
 - Units fail independently of each other, and a forecast peak is taken as certain.
 - Unit names and column names match whatever their case, and spaces around a cell are ignored. Columns may come in any order, and other columns are ignored.
 - A unit or a forecast day that's listed twice is refused, and so is an outage for an unknown unit or one that ends before it begins. A unit's outages may overlap.
+- A quoted cell may run over several lines. But if that row's cells hold enough commas for another row (5 in units.csv, 2 in outages.csv, 1 in peaks.csv), it's refused, since stray quotes may have hidden one.
 - units.csv and peaks.csv each need at least one row. outages.csv has to exist, so that a misnamed file can't pass for having no outages. `capacity` doesn't read peaks.csv.
 - Peaks may be in any order, and may skip days. A window isn't listed at all if its Monday has no forecast, or it runs past the forecast's last day.
 - `days` has a heading for each part of a week, from its first forecast day to its last. The same units are under maintenance on every date between them, even one that has no forecast.

@@ -73,12 +73,15 @@ fn read_lines(text: Str, columns: [Text]) -> List<Line> {
   var lines = List<Line>()
   {
     var reader = csv.named_reader(text, ',')
+    refuse_hidden_row(reader.names, reader.line, columns)
     reader.rename_columns(name => name.trim().lower_ascii())
     if columns.first_where(column => not reader.names.has(column)) is some(absent) {
       fail Mistake { message: "the header has no column named {absent}" }
     }
 
     while reader.next() {
+      refuse_hidden_row(reader.row, reader.line, columns)
+
       // A spreadsheet saves an empty row as a line of commas.
       if reader.row.all(cell => cell.is_blank()) { continue }
       var cells = Map<Text, Text>()
@@ -90,6 +93,17 @@ fn read_lines(text: Str, columns: [Text]) -> List<Line> {
   }
 
   lines
+}
+
+// Two stray quotes, such as ditto marks, make one cell of the lines between them. A spreadsheet may
+// wrap a cell too, so that's refused only if the cells hold enough commas for a row of `columns`.
+fn refuse_hidden_row(cells: [Text], number: Int, columns: [Text]) {
+  commas = cells.sum(cell => cell.count(","))
+  if cells.any(cell => cell.contains("\n")) and commas >= columns.size - 1 {
+    fail Mistake {
+      message: "line {number}: a quote (\") runs past the end of the line, and may hide a row",
+    }
+  }
 }
 
 fn Line.mistake(self, message: Str) -> Mistake { Mistake { message: "line {@number}: {message}" } }
