@@ -178,3 +178,8 @@ test "a heading or a remark that a spreadsheet has wrapped is still read" {
   expect with_outages(koradi(), text)[0].outages
     == [Period { first: date("2027-03-01"), last: date("2027-03-02") }]
 }
+
+test "a unit that's pasted in again with a no-break space isn't counted twice" {
+  expect units_mistake("Koradi 8,660,400,90,6,4\nKoradi\u{a0}8,660,400,90,6,4")
+    == "line 3: Koradi\u{a0}8 is listed twice"
+}
