@@ -183,3 +183,48 @@ test "a unit that's pasted in again with a no-break space isn't counted twice" {
   expect units_mistake("Koradi 8,660,400,90,6,4\nKoradi\u{a0}8,660,400,90,6,4")
     == "line 3: Koradi\u{a0}8 is listed twice"
 }
+
+table Space | typed: Str {
+  one       | " "
+  two       | "  "
+  tab       | "\t"
+  no_break  | "\u{a0}"
+  narrow    | "\u{202f}"
+}
+
+table Unseen     | typed: Str {
+  nothing        | ""
+  zero_width     | "\u{200b}"
+  joiner         | "\u{200d}"
+  direction_mark | "\u{200e}"
+  soft_hyphen    | "\u{ad}"
+  order_mark     | "\u{feff}"
+}
+
+// Types a name again with other spaces, and with `unseen` before one of its characters or at its
+// end.
+fn retyped(name: Str, space: Space, unseen: Unseen, position: Int) -> Text {
+  var pieces = name.char_list().map(c => if c == ' ' { Text(space.typed) } else { "{c}" })
+  pieces.insert(position % (pieces.size + 1), unseen.typed)
+  pieces.join("")
+}
+
+test "names that read the same are one unit everywhere, and others stay apart" (
+  space: Space,
+  unseen: Unseen,
+  position: u8,
+) {
+  names = ["Koradi 1", "Koradi 11", "Koradi 1 1", "कोटा 1", "कटा 1"]
+  rows = names.map(name => "{name},10,5,90,6,4\n").join("")
+  units = read_units(units_header + rows)
+  for at, name in names {
+    again = retyped(name, space, unseen, position)
+    expect units_mistake("{rows}{again},10,5,90,6,4") == "line 7: {again} is listed twice"
+    expect find_unit(units, again) == at
+    planned = with_outages(units, "{outages_header}{again},2027-03-01,2027-03-01")
+    expect fleet.names_out_on(planned, date("2027-03-01")) == [name]
+  }
+
+  expect units_mistake("{retyped(" ", space, unseen, position)},10,5,90,6,4")
+    == "line 2: the unit has no name"
+}
