@@ -19,6 +19,7 @@
 ## Other rules
 - Units fail independently of each other, and a forecast peak is taken as certain.
 - Unit names and column names match whatever their case, and spaces around a cell are ignored. Columns may come in any order, and other columns are ignored.
+- Unit names also match whatever the kind or number of spaces between their words, and invisible characters don't count. "Unit 1", "Unit1" and "Unit-1" are three units.
 - A unit or a forecast day that's listed twice is refused, and so is an outage for an unknown unit or one that ends before it begins. A unit's outages may overlap.
 - A quoted cell may run over several lines. But if that row's cells hold enough commas for another row (5 in units.csv, 2 in outages.csv, 1 in peaks.csv), it's refused, since stray quotes may have hidden one.
 - units.csv and peaks.csv each need at least one row. outages.csv has to exist, so that a misnamed file can't pass for having no outages. `capacity` doesn't read peaks.csv.

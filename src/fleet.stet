@@ -152,10 +152,20 @@ proof fn idle_units_scale_each_figure(units: [Unit], date: Date, measure: Measur
   idle_units_scale_each_figure(others, date, measure, demand)
 }
 
-// Names match whatever their case.
+// Names that read the same have the same key, whatever their case, the kind or number of spaces
+// between their words, and any invisible characters.
+pub fn name_key(name: Str) -> Text {
+  var visible = ""
+  for c in name.chars {
+    if not unicode.is_default_ignorable(c) { visible.push_char(c) }
+  }
+
+  unicode.name_key(unicode.words(visible).join(" "))
+}
+
 pub fn find_unit(units: [Unit], name: Str) -> Int? {
   claim if result is some(at) { 0 <= at < units.size }
 
-  key = unicode.name_key(name)
-  units.find_where(unit => unicode.name_key(unit.name) == key)
+  key = name_key(name)
+  units.find_where(unit => name_key(unit.name) == key)
 }

@@ -3,7 +3,7 @@
 import csv
 import time { Date }
 import unicode
-import ./fleet { Period, Unit, find_unit }
+import ./fleet { Period, Unit, find_unit, name_key }
 import ./forecast { Peak }
 import ./quantities { Kilowatts, Percent, percent_text, read_megawatts, read_percent }
 import ./supply { Odds, Supply }
@@ -23,7 +23,7 @@ pub fn read_units(text: Str) -> List<Unit> {
   var units = List<Unit>(), installed = 0
   for line in read_lines(text, unit_columns) {
     name = line.cell("unit")
-    if name.is_empty() { fail line.mistake("the unit has no name") }
+    if name_key(name).is_empty() { fail line.mistake("the unit has no name") }
     if find_unit(units, name) is not none { fail line.mistake("{name} is listed twice") }
     supply = line.supply()
     installed = installed.checked_add(supply.full_power)
