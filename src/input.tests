@@ -228,3 +228,9 @@ test "names that read the same are one unit everywhere, and others stay apart" (
   expect units_mistake("{retyped(" ", space, unseen, position)},10,5,90,6,4")
     == "line 2: the unit has no name"
 }
+
+test "the same spaces are ignored around a heading as around any other cell" {
+  space = each(Space.all).typed
+  expect read_peaks("date{space},{space}peak_mw\n2027-03-01{space},{space}5\n")
+    == [Peak { date: date("2027-03-01"), demand: 5000 }]
+}
