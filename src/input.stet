@@ -74,7 +74,7 @@ fn read_lines(text: Str, columns: [Text]) -> List<Line> {
   {
     var reader = csv.named_reader(text, ',')
     refuse_hidden_row(reader.names, reader.line, columns)
-    reader.rename_columns(name => name.trim().lower_ascii())
+    reader.rename_columns(name => unicode.trim(name).lower_ascii())
     if columns.first_where(column => not reader.names.has(column)) is some(absent) {
       fail Mistake { message: "the header has no column named {absent}" }
     }
