@@ -164,7 +164,11 @@ pub fn name_key(name: Str) -> Text {
 }
 
 pub fn find_unit(units: [Unit], name: Str) -> Int? {
-  claim if result is some(at) { 0 <= at < units.size }
+  claim if result is some(at) {
+    0 <= at < units.size and name_key(units[at].name) == name_key(name)
+  } else {
+    every unit in units { name_key(unit.name) != name_key(name) }
+  }
 
   key = name_key(name)
   units.find_where(unit => name_key(unit.name) == key)

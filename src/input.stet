@@ -20,6 +20,13 @@ const peak_columns: List<Text> = ["date", "peak_mw"]
 
 // Reads units.csv.
 pub fn read_units(text: Str) -> List<Unit> {
+  // No unit is counted twice, so an outage or a request can mean only one.
+  claim if succeeds {
+    result.size > 0 and every at, unit in result {
+      every earlier in result[..at] { name_key(earlier.name) != name_key(unit.name) }
+    }
+  }
+
   var units = List<Unit>(), installed = 0
   for line in read_lines(text, unit_columns) {
     name = line.cell("unit")
@@ -37,6 +44,13 @@ pub fn read_units(text: Str) -> List<Unit> {
 
 // Reads outages.csv, and returns the units with their outages.
 pub fn with_outages(take units: List<Unit>, text: Str) -> List<Unit> {
+  // Planning outages doesn't add, lose or resize a unit.
+  claim if succeeds {
+    result.size == (old units).size and every at, unit in result {
+      unit.name == (old units)[at].name and unit.supply == (old units)[at].supply
+    }
+  }
+
   for line in read_lines(text, outage_columns) {
     name = line.cell("unit")
     at = find_unit(units, name) else fail line.mistake("no unit is named \"{name}\"")
@@ -50,18 +64,23 @@ pub fn with_outages(take units: List<Unit>, text: Str) -> List<Unit> {
 
 // Reads peaks.csv, and returns its days in order.
 pub fn read_peaks(text: Str) -> List<Peak> {
+  // A day that came twice would count twice in a window's risk.
   claim if succeeds {
-    every i in 1..result.size { result[i - 1].date <= result[i].date }
+    result.size > 0 and every i in 1..result.size { result[i - 1].date < result[i].date }
   }
 
   var peaks = List<Peak>(), seen = Set<Date>()
   for line in read_lines(text, peak_columns) {
+    invariant every peak in peaks { seen.has(peak.date) }
+    invariant peaks.all_distinct(peak => peak.date)
+
     peak = Peak { date: line.date("date"), demand: line.power("peak_mw") }
     if not seen.add(peak.date) { fail line.mistake("{peak.date} is listed twice") }
     peaks.push(peak)
   }
 
   if peaks.is_empty() { fail Mistake { message: "there are no days" } }
+  proof permutation_distinct(peaks.sorted_by(peak => peak.date), peaks, peak => peak.date)
   peaks.sorted_by(peak => peak.date)
 }
 

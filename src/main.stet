@@ -80,6 +80,11 @@ fn run_request(folder: Path, name: Str, terms: Terms, precision: Precision) -> O
 }
 
 fn Terms.request(self) -> Request {
+  // The request is judged by the length and the limit that were asked for.
+  claim if succeeds {
+    result.weeks == @weeks and quantities.read_percent(@limit) == result.limit
+  }
+
   // The allowed dates are just those from --from to --until, both included.
   claim if succeeds {
     every date: Date {
