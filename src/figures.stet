@@ -29,11 +29,18 @@ pub spec fn shows(text: [u8], numerator: Int, denominator: Int) -> Bool {
     <= digits_in(text) * denominator
 }
 
+// `shows` would allow "1%" for 0.08%, so an exact figure has to meet this too.
+pub spec fn equals(text: [u8], numerator: Int, denominator: Int) -> Bool {
+  opaque
+  digits_in(text) * denominator == numerator * power(10, places_in(text))
+}
+
 // Prints `weight / denominator` as a percentage.
 pub fn chance_text(weight: Integer, denominator: Integer, precision: Precision) -> Text {
   proved require weight.value() >= 0, denominator.value() > 0
   claim shows(result, 100 * weight.value(), denominator.value())
   claim if precision is :rounded_up { places_in(result) == 6 }
+  claim if precision is :exact { equals(result, 100 * weight.value(), denominator.value()) }
 
   "{decimal_text(weight.mul_int(100), denominator, 6, precision)}%"
 }
@@ -43,6 +50,9 @@ pub fn expected_power_text(kilowatts: Integer, denominator: Integer, precision: 
   proved require kilowatts.value() >= 0, denominator.value() > 0
   claim shows(result, kilowatts.value(), 1000 * denominator.value())
   claim if precision is :rounded_up { places_in(result) == 3 }
+  claim if precision is :exact {
+    equals(result, kilowatts.value(), 1000 * denominator.value())
+  }
 
   decimal_text(kilowatts, denominator.mul_int(1000), 3, precision)
 }
@@ -52,6 +62,7 @@ pub fn expected_days_text(weight: Integer, denominator: Integer, precision: Prec
   proved require weight.value() >= 0, denominator.value() > 0
   claim shows(result, weight.value(), denominator.value())
   claim if precision is :rounded_up { places_in(result) == 8 }
+  claim if precision is :exact { equals(result, weight.value(), denominator.value()) }
 
   decimal_text(weight, denominator, 8, precision)
 }
@@ -65,6 +76,7 @@ fn decimal_text(
   proved require numerator.value() >= 0, denominator.value() > 0
   claim shows(result, numerator.value(), denominator.value())
   claim if precision is :rounded_up { places_in(result) == places }
+  claim if precision is :exact { equals(result, numerator.value(), denominator.value()) }
 
   match precision {
     :rounded_up => {
@@ -77,9 +89,10 @@ fn decimal_text(
       // The inputs are decimals, so a denominator has no prime factors but 2 and 5. It has fewer of
       // each than it has bits, so that many places hold the whole fraction.
       all_places = denominator.magnitude.bit_length()
-      var text = with_point(divide_up(shift(numerator, all_places), denominator), all_places)
+      var text = with_point(divide_exactly(shift(numerator, all_places), denominator), all_places)
       while text.ends_with("0") {
         invariant text.bytes.has('.') and shows(text, numerator.value(), denominator.value())
+        invariant equals(text, numerator.value(), denominator.value())
 
         proof last_zero_can_go(text, numerator.value(), denominator.value())
         text.truncate(text.size - 1)
@@ -106,6 +119,14 @@ fn divide_up(numerator: Integer, denominator: Integer) -> Integer {
   }
 
   numerator.div_rounded(denominator, :ceiling) else panic("a denominator is never zero")
+}
+
+fn divide_exactly(numerator: Integer, denominator: Integer) -> Integer {
+  claim result.value() * denominator.value() == numerator.value()
+
+  division = numerator.div_rem_floor(denominator) else panic("a denominator is never zero")
+  if not division.remainder.is_zero() { panic("an exact figure has places enough for every digit") }
+  division.quotient
 }
 
 fn with_point(number: Integer, places: Size) -> Text {

@@ -44,6 +44,10 @@ proof fn last_zero_can_go(text: [u8], numerator: Int, denominator: Int) {
   require text.has('.'), text.size > 0, text[text.size - 1] == '0'
   require denominator > 0, shows(text, numerator, denominator)
   claim shows(text[..text.size - 1], numerator, denominator)
+  claim if equals(text, numerator, denominator) {
+    equals(text[..text.size - 1], numerator, denominator)
+  }
+
   claim text[..text.size - 1].has('.')
 }
 
