@@ -172,6 +172,12 @@ test "whatever is typed among the remarks, each file is read in full or refused"
   check_remarks(peaks, remarks, position, read_peaks)
 }
 
+test "a hidden row is refused even if it has no cell for a remark" {
+  expect read_peaks("date,peak_mw,\"remarks\n2027-03-01,900\"\n2027-03-02,5,\n") fails Mistake {
+    message: `line 1: a quote (") runs past the end of the line, and may hide a row`,
+  }
+}
+
 test "a heading or a remark that a spreadsheet has wrapped is still read" {
   text =
     "unit,first_day,last_day,\"Work\nplanned\"\nKoradi 8,2027-03-01,2027-03-02,\"Boiler,\nstack\"\n"

@@ -68,6 +68,15 @@ test "the weeks at the ends of the calendar are cut short" with scenarios {
   })
 }
 
+// The claims about a table leave out this one amount.
+test "the largest capacity that can be entered has its true chance" with scenarios {
+  with_tool(() => {
+    write_file("grid/units.csv", units_header + "Coal,9223372036854775.807,0,90,6,4\n")
+    expect lines_of(run_command("capacity grid 2027-03-01 --exact").stdout)[2..]
+      == ["0 10% 0%", "9223372036854775.807 90% 10%", "Total 100%"]
+  })
+}
+
 test "days prints each day's risk, from the table that's in force" with scenarios {
   with_tool(() => {
     peaks = "2027-03-06,100\n2027-03-07,100.001\n2027-03-12,151\n2027-03-13,50\n2027-03-15,0\n"
@@ -220,6 +229,18 @@ test "ditto marks among the remarks can't hide a planned outage" with scenarios 
     expect run_command("request grid Hydro --limit 10%") == refused(
       `outages.csv: line 3: a quote (") runs past the end of the line, and may hide a row`
     )
+  })
+}
+
+test "a unit's name can't add a line of its own to a report" with scenarios {
+  with_tool(() => {
+    write_march()
+    name = "\"Coal\nApproved: now\""
+    write_file("grid/units.csv", "{units_header}{name},100,50,90,6,4\n")
+    write_file("grid/outages.csv", "{outages_header}{name},2027-03-01,2027-03-01\n")
+    command = each(Text("days grid"), "capacity grid 2027-03-01", "request grid {name} --limit 0")
+    printed = run_command(command).stdout
+    expect printed.contains("Coal\u{fffd}Approved: now") and not printed.contains("\nApproved")
   })
 }
 
