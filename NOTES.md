@@ -5,6 +5,8 @@
 - **What's the risk limit?** The spec gives no figure, so each request has to state one. It limits each day's shortfall chance, and a chance exactly at the limit is within it.
 - **Does a requested outage have to be whole weeks?** Here it does, from a Monday to a Sunday. Planned outages may begin and end on any day, so a week in which one does has a table for each of its parts.
 - **Is expected missing power an average over all outcomes?** Here it is, with 0 for those that have enough. It's in megawatts at the day's peak, since peaks alone can't give megawatt-hours.
+- **Should columns that the program doesn't use be refused?** Here they're ignored, so that a spreadsheet can keep its remarks. But under `date,peak_mw,remarks`, a hand-typed `2027-07-05,1,410` is a peak of 1 MW with the remark 410, and could get an unsafe week approved. Without a spare column, that row is refused.
+- **Do large fleets need fractions of a megawatt?** Here capacities are exact to the kilowatt, and a few fractional ones can make a year's run over ten times as slow and as large (README.md has figures). The program could round them down, which is safe but not exact, or keep those units in a second table, which is exact but needs new proofs.
 
 ## Rules that must always hold
 1. Every capacity table totals exactly one.
@@ -15,10 +17,11 @@
 6. If any window is permitted, the request is approved, and no permitted window is less risky than the one chosen, or as risky and earlier.
 7. A printed risk is never less than the true one.
 8. A capacity table is true of the units in service on every day under its heading.
+9. No row of a file is silently dropped, and no unit or day is counted twice.
 
 ## Other rules
 - Units fail independently of each other, and a forecast peak is taken as certain.
-- Unit names and column names match whatever their case, and spaces around a cell are ignored. Columns may come in any order, and other columns are ignored.
+- Unit names and column names match whatever their case, and spaces around a cell are ignored. Columns may come in any order, and other columns are ignored, but no two may have the same name. Nothing may come between a quoted cell and its commas.
 - Unit names also match whatever the kind or number of spaces between their words, and invisible characters don't count. "Unit 1", "Unit1" and "Unit-1" are three units.
 - A unit or a forecast day that's listed twice is refused, and so is an outage for an unknown unit or one that ends before it begins. A unit's outages may overlap.
 - A quoted cell may run over several lines. But if that row's cells hold enough commas for another row (5 in units.csv, 2 in outages.csv, 1 in peaks.csv), it's refused, since stray quotes may have hidden one.
@@ -29,4 +32,5 @@
 - Today's date plays no part, so a window in the past can be approved unless `--from` rules it out.
 - Only a figure that's exactly zero is printed as zero. One that's too small to show is printed with `<`.
 - A capacity table leaves out amounts that have no chance at all.
-- An option that's given twice is refused.
+- An option that takes a value is refused if it's given twice.
+- The files have to be UTF-8, and one that's a link to somewhere outside the folder is refused.

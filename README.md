@@ -41,7 +41,7 @@ A window runs from a Monday to a Sunday. It's permitted if every day has a forec
 | `--from DATE`, `--until DATE` | The earliest and latest days that it may be out. To ask about one week, give its Monday and its Sunday. |
 | `--exact` | Print every digit, in any command. Otherwise figures are rounded up, so a column may seem to total more than it does. |
 
-It exits with 0, or with 1 if a request is refused, 2 for a mistake in the files or the command line, and 3 if output was lost.
+It exits with 0, or with 1 if a request is refused, 2 for a mistake in the files or the command line, and 3 if output was lost. A closed pipe, as after `| head`, ends it quietly with 141. Running out of memory ends it with 102, unless the system kills it first.
 
 ## The files
 The folder holds three CSV files, as in [example/](example), whose stations are made up.
@@ -54,7 +54,7 @@ The folder holds three CSV files, as in [example/](example), whose stations are 
 
 Dates are written as 2027-07-05. Megawatts may have 3 decimal places, and percentages 16.
 
-A table has a row for each total that could be available, so finer megawatts cost more. On four cores, a year for 200 units and 37 GW takes about 8 seconds and 450 MB in whole megawatts. In tenths it takes about 70 seconds and 4.5 GB, and each further decimal place may cost ten times as much again.
+A table has a row for each total that could be available, so finer megawatts cost more. On four cores, a year for 200 units and 37 GW takes about 8 seconds and 450 MB in whole megawatts. In tenths it takes about 70 seconds and 4.5 GB, and each further decimal place may cost ten times as much again. A few units are enough to do that: with just four of the 200 ending in .75, .3, .125 and .06, it takes about 100 seconds and 5.5 GB. Rounding `capacity_mw` and `partial_mw` down to whole megawatts avoids the cost, and can only overstate a risk.
 
 ## What's proved
 These hold for any units, outages and peaks, once they've been read, and whatever order the peaks are in. src/meaning.stet defines the true figures, by trying each unit in each of its states.
@@ -73,19 +73,18 @@ These hold for any units, outages and peaks, once they've been read, and whateve
 
 **A week's tables**
 - The parts of a week follow each other from Monday to Sunday, and a new one begins only where the units under maintenance change.
-- On every day of a part, its table names just the units that are under maintenance, and lists just the amounts that the others could give, in order. "Chance" and "Chance of less" are the true ones, rounded up, and the total is 100%. (The claim about "Chance" leaves out one amount, 2^63 - 1 kilowatts.)
+- On every day of a part, its table names just the units that are under maintenance, and lists just the amounts that the others could give, in order. "Chance" and "Chance of less" are the true ones, rounded up, and the total is 100%. (For one amount, 2^63 - 1 kilowatts, its "Chance" and whether it's listed are only tested.)
 
 **The digits**
-- The digits of a chance, an expected missing power or an expected number of days are never less than the fraction that they're made from, and are above it by less than one in the last place. So only zero is printed as zero. That holds with `--exact` too.
+- The digits of a chance, an expected missing power or an expected number of days are never less than the fraction that they're made from, and are above it by less than one in the last place. So only zero is printed as zero. That holds with `--exact` too, where it's also checked on every call that no digit is left out.
 - A day's line has that day's figures. A window's line has the chance on its worst day and the sum of its days' chances, or no figures if a day has no forecast.
 
 ## What's only tested
 The proofs begin with the values that were read, and end with the text of each figure.
 
-- Reading the files and the command line, finding a unit by name, and the exit codes. It's proved only that the peaks come out in date order, and that a unit's odds equal its three percentages.
+- Reading the files and the command line, which names count as the same, and the exit codes. So it isn't proved that every row is read, or that an outage goes to the right unit. It's proved only that no two units have the same name, that a name finds its own unit, that reading the outages leaves each unit's name and figures alone, that the peaks come out in date order with no day twice, and that a unit's odds equal its three percentages.
 - Passing the right units, days and options from one proved step to the next.
 - The layout: the headings, the order of the lines and columns, the dates, megawatts and words, and the signs `%` and `<`. That includes how `days` groups its days, and its last line.
-- That `--exact` leaves no digit out.
 - That it doesn't crash. Indexes, the sizes of numbers, and that no risk is negative are checked as it runs.
 
 The tests run all three commands on generated files and options, and compare every word and the exit code with a slow model's. Those grids have up to five units, in round figures. Other generated cases read a unit to its last decimal place, and read back figures whose denominators have over 100 digits. test/state_year.sh runs the built program on a year for 200 units.
