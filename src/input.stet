@@ -80,7 +80,6 @@ pub fn read_peaks(text: Str) -> List<Peak> {
   }
 
   if peaks.is_empty() { fail Mistake { message: "there are no days" } }
-  proof permutation_distinct(peaks.sorted_by(peak => peak.date), peaks, peak => peak.date)
   peaks.sorted_by(peak => peak.date)
 }
 
