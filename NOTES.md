@@ -1,12 +1,7 @@
 # Notes
 
 ## Open questions about the spec
-- **What makes a week the least risky?** Here it's the fewest expected days of shortfall with the unit out, which is the sum of the window's daily chances (the loss of load expectation). A tie goes to the least expected missing power, and then to the earliest window. The lowest worst day, or the least risk added, could pick another of the permitted windows.
-- **What's the risk limit?** The spec gives no figure, so each request has to state one. It limits each day's shortfall chance, and a chance exactly at the limit is within it.
-- **Does a requested outage have to be whole weeks?** Here it does, from a Monday to a Sunday. Planned outages may begin and end on any day, so a week in which one does has a table for each of its parts.
-- **Is expected missing power an average over all outcomes?** Here it is, with 0 for those that have enough. It's in megawatts at the day's peak, since peaks alone can't give megawatt-hours.
 - **Should columns that the program doesn't use be refused?** Here they're ignored, so that a spreadsheet can keep its remarks. But under `date,peak_mw,remarks`, a hand-typed `2027-07-05,1,410` is a peak of 1 MW with the remark 410, and could get an unsafe week approved. Without a spare column, that row is refused.
-- **Do large fleets need fractions of a megawatt?** Here capacities are exact to the kilowatt, and a few fractional ones can make a year's run over ten times as slow and as large (README.md has figures). The program could round them down, which is safe but not exact, or keep those units in a second table, which is exact but needs new proofs.
 
 ## Rules that must always hold
 1. Every capacity table totals exactly one.
@@ -21,6 +16,11 @@
 
 ## Other rules
 - Units fail independently of each other, and a forecast peak is taken as certain.
+- The least risky window has the fewest expected days short with the unit out, which is the sum of its daily chances. A tie goes to the least expected missing power, and then to the earliest window.
+- Each request states its limit on a day's shortfall chance, and a chance exactly at the limit is within it.
+- A request is for whole weeks, from a Monday to a Sunday. Planned outages may begin and end on any day, so a week in which one does has a table for each of its parts.
+- Expected missing power is in megawatts at the day's peak. It's an average over all outcomes, with 0 for those that have enough.
+- Capacities are exact to the kilowatt, and the program never rounds them, whatever that costs in time and memory.
 - Unit names and column names match whatever their case, and spaces around a cell are ignored. Columns may come in any order, and other columns are ignored, but no two may have the same name. Nothing may come between a quoted cell and its commas.
 - Unit names also match whatever the kind or number of spaces between their words, and invisible characters don't count. "Unit 1", "Unit1" and "Unit-1" are three units.
 - A unit or a forecast day that's listed twice is refused, and so is an outage for an unknown unit or one that ends before it begins. A unit's outages may overlap.
