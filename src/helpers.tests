@@ -7,6 +7,9 @@ pub const units_header = "unit,capacity_mw,partial_mw,full_percent,partial_perce
 pub const outages_header = "unit,first_day,last_day\n"
 pub const peaks_header = "date,peak_mw\n"
 
+pub const split_message =
+  "peak_mw may be split at a comma; remove the comma, or move the unused column away from peak_mw"
+
 pub fn date(text: Str) -> Date { Date.read(text) else panic("the test has a bad date") }
 
 pub fn units_of(stations: [Station]) -> List<Unit> {

@@ -1,7 +1,7 @@
 // These tests run the real main on a simulated machine. The small grid's figures were worked out by
 // hand.
 import server/scenarios { CommandResult, run_command, write_file }
-import ./helpers { outages_header, peaks_header, units_header }
+import ./helpers { outages_header, peaks_header, split_message, units_header }
 import ./model { DayIndex, Forecast, Station, date_of }
 import ./model_output { Asked, lines_of }
 
@@ -229,6 +229,40 @@ test "ditto marks among the remarks can't hide a planned outage" with scenarios 
     expect run_command("request grid Hydro --limit 10%") == refused(
       `outages.csv: line 3: a quote (") runs past the end of the line, and may hide a row`
     )
+  })
+}
+
+const two_units = units_header + "A,800,400,90,6,4\nB,800,400,90,6,4\n"
+
+fn with_peaks(peaks: Str, scene: fn()) {
+  scenarios.run(main, autostart: false, () => {
+    write_file("grid/units.csv", two_units)
+    write_file("grid/outages.csv", outages_header)
+    write_file("grid/peaks.csv", peaks)
+    scene()
+  })
+}
+
+// The week from Monday, July 5, with 400 MW on each of the other days.
+fn july_week(monday: Str) -> Text {
+  others = [6, 7, 8, 9, 10, 11].map(day => "2027-07-{day.zero_pad(2)},400,\n").join("")
+  "date,peak_mw,remarks\n2027-07-05,{monday}\n{others}"
+}
+
+test "a peak that's split at a comma gives no risk and no approval" with scenarios {
+  cases: List<(Text, Int)> = [
+    (july_week("1,410"), 2),
+    ("date,remarks,peak_mw\n2027-07-05,1,410\n", 2),
+    ("date,remarks,peak_mw\n2027-07-05,hot,1410\n2027-07-06,14,250.5\n", 3),
+    ("date,peak_mw,\n2027-07-05, 1, 410 MW\n", 2),
+    ("date,source,peak_mw,remarks\n2027-07-05,revised,\"1\",\"000\"\n", 2),
+  ]
+
+  (peaks, line) = cases[each(0..cases.size)]
+  with_peaks(peaks, () => {
+    for command in ["request grid A --limit 5", "days grid"] {
+      expect run_command(command) == refused("peaks.csv: line {line}: {split_message}")
+    }
   })
 }
 
