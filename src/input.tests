@@ -1,5 +1,5 @@
 import random
-import ./helpers { date, outages_header, peaks_header, units_header }
+import ./helpers { date, outages_header, peaks_header, split_message, units_header }
 
 fn units_mistake(rows: Str) -> Text {
   _ = read_units(units_header + rows) catch e { return e.message }
@@ -10,6 +10,11 @@ fn koradi() -> List<Unit> { read_units(units_header + "Koradi 8,660,400,90,6,4\n
 
 fn outages_mistake(rows: Str) -> Text {
   _ = with_outages(koradi(), outages_header + rows) catch e { return e.message }
+  "accepted"
+}
+
+fn peaks_mistake(text: Str) -> Text {
+  _ = read_peaks(text) catch e { return e.message }
   "accepted"
 }
 
@@ -239,4 +244,95 @@ test "the same spaces are ignored around a heading as around any other cell" {
   space = each(Space.all).typed
   expect read_peaks("date{space},{space}peak_mw\n2027-03-01{space},{space}5\n")
     == [Peak { date: date("2027-03-01"), demand: 5000 }]
+}
+
+// In kilowatts, a peak that has four or five digits of megawatts.
+type StatePeak = Int where 1_000_000 <= it < 100_000_000
+
+// The comma makes one cell too many, so the row fits its header only if an unused cell is left out.
+test "a peak that's typed with a comma is never read, whatever the order of the columns" (
+  demand: StatePeak,
+  unused_count: u8,
+  seed: u64,
+) {
+  unused: List<Text> = ["remarks", "", " ", "capacity_mw"]
+  var rng = random.new(seed), columns = copy unused
+  rng.shuffle(edit columns)
+  columns.truncate(1 + Int(unused_count) % unused.size)
+  left_out = columns[0]
+  columns.extend(["date", " Peak_MW"])
+  rng.shuffle(edit columns)
+
+  plain = with_places(demand, 3).without_trailing_zeros()
+  file = "{columns.join(",")}\n{peak_row(columns, "2027-03-01", plain)}"
+  expect read_peaks(file) == [Peak { date: date("2027-03-01"), demand }]
+
+  typed = peak_row(columns.filter(name => name != left_out), "2027-03-02", plain.with_commas())
+  at = columns.find(" Peak_MW") else panic("it was just added")
+  spilled_into = columns[if columns[..at].has(left_out) { at - 1 } else { at + 1 }]
+  bad_date = "date has to be a date, such as 2027-03-31"
+  reason = if spilled_into == "date" { bad_date } else { split_message }
+  expect peaks_mistake(file + typed) == "line 3: {reason}"
+}
+
+fn peak_row(columns: [Text], day: Str, peak: Str) -> Text {
+  cells = columns.map(name => match name {
+    "date" => day
+    " Peak_MW" => peak
+    else => "hot"
+  })
+
+  "{cells.join(",")}\n"
+}
+
+// Whether a cell could be what came before a peak's comma, and whether what came after it.
+table Piece     | typed: Str     | fits_left: Bool | fits_right: Bool {
+  empty         | ""             | false           | false
+  zero          | "0"            | true            | false
+  one_digit     | "9"            | true            | false
+  two_digits    | "85"           | true            | false
+  padded_left   | "\u{a0}14 "    | true            | false
+  quoted_left   | `" 1"`         | true            | false
+  point         | "1."           | false           | false
+  fraction      | "12.0"         | false           | false
+  signed        | "+1"           | false           | false
+  lettered      | "41x"          | false           | false
+  three_digits  | "950"          | false           | true
+  with_fraction | "250.5"        | false           | true
+  with_unit     | "\u{a0}410 MW" | false           | true
+  more_digits   | "410 7"        | false           | true
+  quoted_right  | `"000"`        | false           | true
+  four_digits   | "1000"         | false           | false
+  own_comma     | `"1,410"`      | false           | false
+  words_first   | "was 410"      | false           | false
+  arabic_one    | "\u{661}"      | false           | false
+  hindi_three   | "४१०"          | false           | false
+  hindi_fourth  | "410१"         | false           | true
+}
+
+test "just the cells that could be one peak are refused, and other unused cells change nothing" {
+  for left in Piece.all {
+    for right in Piece.all {
+      row = "2027-03-01,{left.typed},{right.typed}"
+      for (header, peak) in [("date,peak_mw,remarks", left), ("date,,peak_mw", right)] {
+        if left.fits_left and right.fits_right {
+          expect peaks_mistake("{header}\n{row}") == "line 2: {split_message}"
+        } else {
+          check_unused_are_ignored("{header}\n{row}", peak)
+        }
+      }
+
+      // In these, the two cells aren't the peak and its neighbor.
+      apart = "{left.typed},2027-03-01,{right.typed}"
+      check_unused_are_ignored("peak_mw,date,remarks\n{apart}", left)
+      check_unused_are_ignored("hour,date,peak_mw\n{apart}", right)
+      check_unused_are_ignored("date,hour,remarks,peak_mw\n{row},1000", :four_digits)
+    }
+  }
+}
+
+fn check_unused_are_ignored(text: Str, peak: Piece) {
+  bare = "{peaks_header}2027-03-01,{peak.typed}"
+  expect peaks_mistake(text) == peaks_mistake(bare)
+  if peaks_mistake(bare) == "accepted" { expect read_peaks(text) == read_peaks(bare) }
 }
