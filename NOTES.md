@@ -1,7 +1,7 @@
 # Notes
 
 ## Open questions about the spec
-- **Should columns that the program doesn't use be refused?** Here they're ignored, so that a spreadsheet can keep its remarks. But under `date,peak_mw,remarks`, a hand-typed `2027-07-05,1,410` is a peak of 1 MW with the remark 410, and could get an unsafe week approved. Without a spare column, that row is refused.
+None.
 
 ## Rules that must always hold
 1. Every capacity table totals exactly one.
@@ -13,6 +13,7 @@
 7. A printed risk is never less than the true one.
 8. A capacity table is true of the units in service on every day under its heading.
 9. No row of a file is silently dropped, and no unit or day is counted twice.
+10. No risk is printed, and no outage is approved, from a peaks.csv in which any row's peak may be split at a comma, by the rule in README.md, whatever the order of its columns.
 
 ## Other rules
 - Units fail independently of each other, and a forecast peak is taken as certain.
@@ -21,7 +22,9 @@
 - A request is for whole weeks, from a Monday to a Sunday. Planned outages may begin and end on any day, so a week in which one does has a table for each of its parts.
 - Expected missing power is in megawatts at the day's peak. It's an average over all outcomes, with 0 for those that have enough.
 - Capacities are exact to the kilowatt, and the program never rounds them, whatever that costs in time and memory.
-- Unit names and column names match whatever their case, and spaces around a cell are ignored. Columns may come in any order, and other columns are ignored, but no two may have the same name. Nothing may come between a quoted cell and its commas.
+- Unit names and column names match whatever their case, and spaces around a cell are ignored. Columns may come in any order, but no two may have the same name, unless it's blank. Nothing may come between a quoted cell and its commas.
+- Unused columns are ignored, except by rule 10, which applies to peaks.csv alone.
+- A row whose peak may be split is refused for that, even if its date or its peak is wrong too. But a file that isn't valid CSV, as with `1, "410"`, is refused for that first. Only CSV's own quotes are ignored around a cell, so `'410'` doesn't begin with a digit.
 - Unit names also match whatever the kind or number of spaces between their words, and invisible characters don't count. "Unit 1", "Unit1" and "Unit-1" are three units.
 - A unit or a forecast day that's listed twice is refused, and so is an outage for an unknown unit or one that ends before it begins. A unit's outages may overlap.
 - A quoted cell may run over several lines. But if that row's cells hold enough commas for another row (5 in units.csv, 2 in outages.csv, 1 in peaks.csv), it's refused, since stray quotes may have hidden one.

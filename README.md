@@ -54,6 +54,16 @@ The folder holds three CSV files, as in [example/](example), whose stations are 
 
 Dates are written as 2027-07-05. Megawatts may have 3 decimal places, and percentages 16.
 
+**Write numbers without commas:** `1410`, and not `1,410`. A comma starts a new cell, and columns that aren't listed above are unused, so part of the number could be lost in one. A row of peaks.csv is refused if its `peak_mw` cell is next to the cell of an unused column, on either side, and of those two cells:
+- the left one is one or two digits, and nothing else, and
+- the right one begins with three digits, and no fourth digit comes straight after them.
+
+Digits are 0 to 9. Spaces and quotes around a cell make no difference, and a column with a blank heading is an unused one. So `1,410`, `14,250.5` and `1,410 MW` are refused, and `days` and `request` print just this, on standard error, and exit with 2:
+
+    shortfall: peaks.csv: line 2: peak_mw may be split at a comma; remove the comma, or move the unused column away from peak_mw
+
+The rule doesn't catch `950,700`, `85,60`, `12,1000`, `12.0,410` or a lakh written as `1,00,000`. If such a row has as many cells as the header, its peak is whichever part is under `peak_mw`. Nor does it apply to units.csv, where a unit's number often stands beside its capacity, so a capacity typed as `1,200` beside an unused column may be read as 1 or 200.
+
 A table has a row for each total that could be available, so finer megawatts cost more. On four cores, a year for 200 units and 37 GW takes about 8 seconds and 450 MB in whole megawatts. In tenths it takes about 70 seconds and 4.5 GB, and each further decimal place may cost ten times as much again. A few units are enough to do that: with just four of the 200 ending in .75, .3, .125 and .06, it takes about 100 seconds and 5.5 GB. Rounding `capacity_mw` and `partial_mw` down to whole megawatts avoids the cost, and can only overstate a risk.
 
 ## What's proved

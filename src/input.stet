@@ -17,6 +17,7 @@ const unit_columns: List<Text> = [
 
 const outage_columns: List<Text> = ["unit", "first_day", "last_day"]
 const peak_columns: List<Text> = ["date", "peak_mw"]
+const digits = ascii_set("0123456789")
 
 // Reads units.csv.
 pub fn read_units(text: Str) -> List<Unit> {
@@ -74,6 +75,13 @@ pub fn read_peaks(text: Str) -> List<Peak> {
     invariant every peak in peaks { seen.has(peak.date) }
     invariant peaks.all_distinct(peak => peak.date)
 
+    if line.may_split_peak() {
+      fail line.mistake(
+        "peak_mw may be split at a comma; remove the comma, or move the unused column away from "
+          + "peak_mw"
+      )
+    }
+
     peak = Peak { date: line.date("date"), demand: line.power("peak_mw") }
     if not seen.add(peak.date) { fail line.mistake("{peak.date} is listed twice") }
     peaks.push(peak)
@@ -83,8 +91,10 @@ pub fn read_peaks(text: Str) -> List<Peak> {
   peaks.sorted_by(peak => peak.date)
 }
 
-// One row of a file, with its cells by column name.
-type Line { number: Int, cells: Map<Text, Text> }
+// One row of a file, with a cell for each heading, in the file's order. Several headings may be
+// blank.
+type Line { number: Int, headings: Frozen<List<Text>>, cells: List<Text> }
+  where cells.size == headings.size
 
 // The file has to have these columns, in any order, and may have others.
 fn read_lines(text: Str, columns: [Text]) -> List<Line> {
@@ -97,14 +107,14 @@ fn read_lines(text: Str, columns: [Text]) -> List<Line> {
       fail Mistake { message: "the header has no column named {absent}" }
     }
 
+    headings = Frozen.of(reader.names)
     while reader.next() {
       refuse_hidden_row(reader.row, reader.line, columns)
 
       // A spreadsheet saves an empty row as a line of commas.
       if reader.row.all(cell => cell.is_blank()) { continue }
-      var cells = Map<Text, Text>()
-      for at, name in reader.names { cells[name] = unicode.trim(reader.row[at]) }
-      lines.push(Line { number: reader.line, cells })
+      cells = reader.row.map(cell => Text(unicode.trim(cell)))
+      lines.push(Line { number: reader.line, headings, cells })
     }
   } catch csv.ParseError(e) {
     fail Mistake { message: "line {e.line}: {e.kind.message()}" }
@@ -126,8 +136,25 @@ fn refuse_hidden_row(cells: [Text], number: Int, columns: [Text]) {
 
 fn Line.mistake(self, message: Str) -> Mistake { Mistake { message: "line {@number}: {message}" } }
 
-fn Line.cell(self, column: Str) -> Str {
-  @cells.get(column) else panic("read_lines was told of every column that's used")
+fn Line.position(self, column: Str) -> Int {
+  @headings.find(column) else panic("read_lines was told of every column that's used")
+}
+
+fn Line.cell(self, column: Str) -> Str { @cells[@position(column)] }
+
+// A peak that's typed as 1,410 is two cells, and an unused column on either side can take one.
+fn Line.may_split_peak(self) -> Bool {
+  at = @position("peak_mw")
+  (@is_unused_in_peaks(at - 1) and may_be_one_number(@cells[at - 1], @cells[at]))
+    or (@is_unused_in_peaks(at + 1) and may_be_one_number(@cells[at], @cells[at + 1]))
+}
+
+fn Line.is_unused_in_peaks(self, at: Int) -> Bool {
+  @headings.get(at) is some(heading) and not peak_columns.has(heading)
+}
+
+fn may_be_one_number(left: [u8], right: [u8]) -> Bool {
+  1 <= left.size <= 2 and left.skip(0, digits) == left.size and right.skip(0, digits) == 3
 }
 
 fn Line.power(self, column: Str) -> Kilowatts {

@@ -266,6 +266,91 @@ test "a peak that's split at a comma gives no risk and no approval" with scenari
   })
 }
 
+test "without its comma, that peak is certain to fall short" with scenarios {
+  with_peaks(july_week("1410,"), () => {
+    expect run_command("request grid A --limit 5") == CommandResult {
+      exit_code: 1,
+      stdout: """
+        Request: A out for 1 week, with a risk limit of 5% a day
+
+        Window                      Worst day  Expected days short  Verdict
+        2027-07-05 to 2027-07-11  100.000000%           1.24000000  over the limit on 2027-07-05
+
+        Refused: no window is permitted
+
+        """,
+    }
+  })
+}
+
+test "other numbers beside a peak are ignored" with scenarios {
+  peaks = """
+    date,peak_mw,remarks
+    2027-07-05,950,700
+    2027-07-06,85,60
+    2027-07-07,12,1000
+    2027-07-08,12.0,410
+    2027-07-09,1410,950
+    2027-07-10,12,"1,410"
+    """
+  with_peaks(peaks, () => {
+    expect run_command("days grid") == CommandResult {
+      stdout: """
+        2027-07-05 to 2027-07-10, under maintenance: none
+        Date        Peak MW  Shortfall chance  Expected missing MW
+        2027-07-05      950         8.200000%               15.500
+        2027-07-06       85         0.160000%                0.136
+        2027-07-07       12         0.160000%                0.020
+        2027-07-08       12         0.160000%                0.020
+        2027-07-09     1410        19.000000%               75.900
+        2027-07-10       12         0.160000%                0.020
+
+        Expected days of shortfall: 0.27840000 of 6
+
+        """,
+    }
+  })
+}
+
+test "a unit's number may stand beside its capacity" with scenarios {
+  units = """
+    unit,number,capacity_mw,partial_mw,full_percent,partial_percent,out_percent
+    A,1,800,400,90,6,4
+    B,2,800,400,90,6,4
+    """
+  with_peaks("hour,date,peak_mw\n19,2027-07-05,950\n", () => {
+    write_file("grid/units.csv", units)
+    expect run_command("days grid") == CommandResult {
+      stdout: """
+        2027-07-05, under maintenance: none
+        Date        Peak MW  Shortfall chance  Expected missing MW
+        2027-07-05      950         8.200000%               15.500
+
+        Expected days of shortfall: 0.08200000 of 1
+
+        """,
+    }
+  })
+}
+
+test "a split peak doesn't stop capacity, which reads no peaks" with scenarios {
+  with_peaks("date,peak_mw,remarks\n2027-07-05,1,410\n", () => {
+    expect run_command("capacity grid 2027-07-05") == CommandResult {
+      stdout: """
+        2027-07-05 to 2027-07-11, under maintenance: none
+        Available MW       Chance  Chance of less
+                   0    0.160000%       0.000000%
+                 400    0.480000%       0.160000%
+                 800    7.560000%       0.640000%
+                1200   10.800000%       8.200000%
+                1600   81.000000%      19.000000%
+               Total  100.000000%
+
+        """,
+    }
+  })
+}
+
 test "a unit's name can't add a line of its own to a report" with scenarios {
   with_tool(() => {
     write_march()
