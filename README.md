@@ -69,6 +69,9 @@ A table has a row for each total that could be available, so finer megawatts cos
 ## What's proved
 These hold for any units, outages and peaks, once they've been read, and whatever order the peaks are in. src/meaning.stet defines the true figures, by trying each unit in each of its states.
 
+**Split peaks**
+- Once peaks.csv has been cut into rows and trimmed cells, no peak is taken from it if any row meets the rule on commas, whatever the order of its columns. The check for that rule picks out no other row. Cutting up the file, the message and the exit code are only tested.
+
 **The risks**
 - Every capacity table totals exactly one.
 - Each day's shortfall chance and expected missing power are exactly the true ones, with the units under maintenance left out. Capacity equal to demand counts as enough.
@@ -90,11 +93,11 @@ These hold for any units, outages and peaks, once they've been read, and whateve
 - A day's line has that day's figures. A window's line has the chance on its worst day and the sum of its days' chances, or no figures if a day has no forecast.
 
 ## What's only tested
-The proofs begin with the values that were read, and end with the text of each figure.
+Apart from the rule on commas, the proofs begin with the values that were read, and end with the text of each figure.
 
-- Reading the files and the command line, which names count as the same, and the exit codes. So it isn't proved that every row is read, or that an outage goes to the right unit. It's proved only that no two units have the same name, that a name finds its own unit, that reading the outages leaves each unit's name and figures alone, that the peaks come out in date order with no day twice, and that a unit's odds equal its three percentages.
+- Reading the files and the command line, which names count as the same, and the exit codes. So it isn't proved that every row is read, or that an outage goes to the right unit. Besides that rule, it's proved only that no two units have the same name, that a name finds its own unit, that reading the outages leaves each unit's name and figures alone, that the peaks come out in date order with no day twice, and that a unit's odds equal its three percentages.
 - Passing the right units, days and options from one proved step to the next.
 - The layout: the headings, the order of the lines and columns, the dates, megawatts and words, and the signs `%` and `<`. That includes how `days` groups its days, and its last line.
 - That it doesn't crash. Indexes, the sizes of numbers, and that no risk is negative are checked as it runs.
 
-The tests run all three commands on generated files and options, and compare every word and the exit code with a slow model's. Those grids have up to five units, in round figures. Other generated cases read a unit to its last decimal place, and read back figures whose denominators have over 100 digits. test/state_year.sh runs the built program on a year for 200 units.
+The tests run all three commands on generated files and options, and compare every word and the exit code with a slow model's. Those grids have up to five units, in round figures. Other generated cases read a unit to its last decimal place, type a peak with a comma under columns in any order, and read back figures whose denominators have over 100 digits. test/state_year.sh runs the built program on a year for 200 units.

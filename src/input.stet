@@ -70,8 +70,20 @@ pub fn read_peaks(text: Str) -> List<Peak> {
     result.size > 0 and every i in 1..result.size { result[i - 1].date < result[i].date }
   }
 
+  // No peaks are returned if any row meets the rule on a split peak.
+  claim if succeeds {
+    every line in read_lines(text, peak_columns) {
+      every at in 1..line.cells.size { not is_peak_split_before(line, at) }
+    }
+  }
+
   var peaks = List<Peak>(), seen = Set<Date>()
-  for line in read_lines(text, peak_columns) {
+  lines = read_lines(text, peak_columns)
+  for done, line in lines {
+    invariant every earlier in lines[..done] {
+      every at in 1..earlier.cells.size { not is_peak_split_before(earlier, at) }
+    }
+
     invariant every peak in peaks { seen.has(peak.date) }
     invariant peaks.all_distinct(peak => peak.date)
 
@@ -89,6 +101,19 @@ pub fn read_peaks(text: Str) -> List<Peak> {
 
   if peaks.is_empty() { fail Mistake { message: "there are no days" } }
   peaks.sorted_by(peak => peak.date)
+}
+
+// The owner's rule, for the comma that comes before one cell.
+spec fn is_peak_split_before(line: Line, at: Int) -> Bool {
+  (left, right) = (line.cells[at - 1].bytes, line.cells[at].bytes)
+  line.headings.find("peak_mw") is some(peak)
+    and at - 1 <= peak <= at
+    and (any i in at - 1..=at { line.headings[i] != "date" and line.headings[i] != "peak_mw" })
+    and 1 <= left.size <= 2
+    and (every byte in left { byte.is_digit() })
+    and right.size >= 3
+    and (every byte in right[..3] { byte.is_digit() })
+    and not (right.size > 3 and right[3].is_digit())
 }
 
 // One row of a file, with a cell for each heading, in the file's order. Several headings may be
@@ -144,6 +169,8 @@ fn Line.cell(self, column: Str) -> Str { @cells[@position(column)] }
 
 // A peak that's typed as 1,410 is two cells, and an unused column on either side can take one.
 fn Line.may_split_peak(self) -> Bool {
+  claim result == any comma in 1..@cells.size { is_peak_split_before(self, comma) }
+
   at = @position("peak_mw")
   (@is_unused_in_peaks(at - 1) and may_be_one_number(@cells[at - 1], @cells[at]))
     or (@is_unused_in_peaks(at + 1) and may_be_one_number(@cells[at], @cells[at + 1]))
