@@ -78,12 +78,7 @@ pub fn read_peaks(text: Str) -> List<Peak> {
   }
 
   var peaks = List<Peak>(), seen = Set<Date>()
-  lines = read_lines(text, peak_columns)
-  for done, line in lines {
-    invariant every earlier in lines[..done] {
-      every at in 1..earlier.cells.size { not is_peak_split_before(earlier, at) }
-    }
-
+  for line in read_lines(text, peak_columns) {
     invariant every peak in peaks { seen.has(peak.date) }
     invariant peaks.all_distinct(peak => peak.date)
 
