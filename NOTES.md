@@ -14,12 +14,15 @@ None.
 8. A capacity table is true of the units in service on every day under its heading.
 9. No row of a file is silently dropped, and no unit or day is counted twice.
 10. No risk is printed, and no outage is approved, from a peaks.csv in which any row's peak may be split at a comma, by the rule in README.md, whatever the order of its columns.
+11. With the whole plan in place, every day of every approved window has a forecast and is within the limit. Each window has its requested length, lies within its dates, and overlaps no other outage of its unit.
+12. A plan refuses a request only if no window was permitted at its turn, and later rows never change whether or when an earlier one is approved.
+13. The megawatts named for a refusal are enough for that window, and a kilowatt less is enough for none of its free windows.
 
 ## Other rules
 - Units fail independently of each other, and a forecast peak is taken as certain.
 - The least risky window has the fewest expected days short with the unit out, which is the sum of its daily chances. A tie goes to the least expected missing power, and then to the earliest window.
-- Each request states its limit on a day's shortfall chance, and a chance exactly at the limit is within it.
-- A request is for whole weeks, from a Monday to a Sunday. Planned outages may begin and end on any day, so a week in which one does has a table for each of its parts.
+- Each request or plan states its limit on a day's shortfall chance, and a chance exactly at the limit is within it.
+- A request is for whole weeks from a Monday, or for a number of days from any weekday, and never both. Planned outages may begin and end on any day, so a week in which one does has a table for each of its parts.
 - Expected missing power is in megawatts at the day's peak. It's an average over all outcomes, with 0 for those that have enough.
 - Capacities are exact to the kilowatt, and the program never rounds them, whatever that costs in time and memory.
 - Unit names and column names match whatever their case, and spaces around a cell are ignored. Columns may come in any order, but no two may have the same name, unless it's blank. Nothing may come between a quoted cell and its commas.
@@ -27,9 +30,11 @@ None.
 - A row whose peak may be split is refused for that, even if its date or its peak is wrong too. But a file that isn't valid CSV, as with `1, "410"`, is refused for that first. Only CSV's own quotes are ignored around a cell, so `'410'` doesn't begin with a digit.
 - Unit names also match whatever the kind or number of spaces between their words, and invisible characters don't count. "Unit 1", "Unit1" and "Unit-1" are three units.
 - A unit or a forecast day that's listed twice is refused, and so is an outage for an unknown unit or one that ends before it begins. A unit's outages may overlap.
-- A quoted cell may run over several lines. But if that row's cells hold enough commas for another row (5 in units.csv, 2 in outages.csv, 1 in peaks.csv), it's refused, since stray quotes may have hidden one.
-- units.csv and peaks.csv each need at least one row. outages.csv has to exist, so that a misnamed file can't pass for having no outages. `capacity` doesn't read peaks.csv.
-- Peaks may be in any order, and may skip days. A window isn't listed at all if its Monday has no forecast, or it runs past the forecast's last day.
+- A row of requests.csv whose dates are too close for its length, or lie outside the forecast, is no mistake. It's refused for having no free window.
+- A day that's already over the limit doesn't change a plan's exit code, and stops only the windows that include it.
+- A quoted cell may run over several lines. But if that row's cells hold enough commas for another row (5 in units.csv, 3 in requests.csv, 2 in outages.csv, 1 in peaks.csv), it's refused, since stray quotes may have hidden one.
+- units.csv and peaks.csv each need at least one row. outages.csv has to exist, so that a misnamed file can't pass for having no outages. So does requests.csv for `plan`, the only command that reads it. `capacity` doesn't read peaks.csv.
+- Peaks may be in any order, and may skip days. A window isn't listed at all if its first day has no forecast, or it runs past the forecast's last day.
 - `days` has a heading for each part of a week, from its first forecast day to its last. The same units are under maintenance on every date between them, even one that has no forecast.
 - A window's verdict gives one reason, with the first day that it applies to: no forecast, or else already out, or else over the limit.
 - Today's date plays no part, so a window in the past can be approved unless `--from` rules it out.
