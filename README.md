@@ -32,12 +32,13 @@ The last of those prints:
     2027-07-24     1230         1.491552%                1.389
     2027-07-25     1150         0.507901%                0.692
 
-A window runs from a Monday to a Sunday. It's permitted if every day has a forecast and stays within `--limit`, and the unit has no planned outage in it. The permitted window with the fewest expected days short is approved. Nothing is saved, so add an approved window to outages.csv before the next request.
+A window runs from a Monday to a Sunday, unless it's asked for in days. It's permitted if every day has a forecast and stays within `--limit`, and the unit has no planned outage in it. The permitted window with the fewest expected days short is approved. Nothing is saved, so add an approved window to outages.csv before the next request.
 
 | Option | |
 |-|-|
 | `--limit PERCENT` | The highest shortfall chance to allow on any day. `5` and `5%` are the same. |
-| `--weeks N` | How long the unit will be out, 1 by default. |
+| `--weeks N` | How many weeks the unit will be out, 1 by default. |
+| `--days N` | How many days it will be out, from any weekday. Give this or `--weeks`, but not both. |
 | `--from DATE`, `--until DATE` | The earliest and latest days that it may be out. To ask about one week, give its Monday and its Sunday. |
 | `--exact` | Print every digit, in any command. Otherwise figures are rounded up, so a column may seem to total more than it does. |
 

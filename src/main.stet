@@ -9,7 +9,7 @@ import ./forecast { Peak }
 import ./input
 import ./quantities
 import ./report
-import ./request { Request, Weeks }
+import ./request { Count, Length, Request }
 
 // Works out the chance of a generation shortfall. FOLDER holds units.csv, outages.csv and
 // peaks.csv.
@@ -24,10 +24,11 @@ type Command =
   | request(folder: cli.File, unit: Text, Terms)  // find the least risky window to take UNIT out
 
 data Terms {
-  limit: Text,       // the highest shortfall chance to allow on any day, in percent
-  weeks: Weeks = 1,  // how long the unit will be out
-  from: Date?,       // the earliest day that it may be out
-  until: Date?,      // the latest day that it may be out
+  limit: Text,    // the highest shortfall chance to allow on any day, in percent
+  weeks: Count?,  // how many weeks the unit will be out, from a Monday (1 by default)
+  days: Count?,   // or else how many days it will be out, from any weekday
+  from: Date?,    // the earliest day that it may be out
+  until: Date?,   // the latest day that it may be out
 }
 
 Options is cli.Cli { command as "COMMAND" }
@@ -82,7 +83,10 @@ fn run_request(folder: Path, name: Str, terms: Terms, precision: Precision) -> O
 fn Terms.request(self) -> Request {
   // The request is judged by the length and the limit that were asked for.
   claim if succeeds {
-    result.weeks == @weeks and quantities.read_percent(@limit) == result.limit
+    quantities.read_percent(@limit) == result.limit and match result.length {
+      :weeks(count) => count == (@weeks else 1) and @days is none
+      :days(count) => count == @days and @weeks is none
+    }
   }
 
   // The allowed dates are just those from --from to --until, both included.
@@ -98,7 +102,12 @@ fn Terms.request(self) -> Request {
     else fail BadInput { message: "--limit has to be a percentage from 0 to 100, such as 0.5%" }
   allowed = Period { first: @from else calendar.first, last: @until else calendar.last }
   if allowed.last < allowed.first { fail BadInput { message: "--until is before --from" } }
-  Request { weeks: @weeks, allowed, limit }
+  if @days is not none and @weeks is not none {
+    fail BadInput { message: "give --days or --weeks, but not both" }
+  }
+
+  length: Length = if @days is some(count) { :days(count) } else { :weeks(@weeks else 1) }
+  Request { length, allowed, limit }
 }
 
 fn main() -> u8 {

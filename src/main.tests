@@ -363,6 +363,71 @@ test "a unit's name can't add a line of its own to a report" with scenarios {
   })
 }
 
+const three_units = units_header + "A,200,100,90,6,4\nB,200,100,90,6,4\nC,100,50,95,3,2\n"
+
+// The peaks begin on Wednesday, July 7, and none stands for a day that has no forecast.
+fn with_july(peaks: [Int?], outages: Str, scene: fn()) {
+  var rows = copy peaks_header
+  for at, peak in peaks {
+    if peak is some(megawatts) { rows.add("2027-07-{(7 + at).zero_pad(2)},{megawatts}\n") }
+  }
+
+  with_peaks(rows, () => {
+    write_file("grid/units.csv", three_units)
+    write_file("grid/outages.csv", outages_header + outages)
+    scene()
+  })
+}
+
+test "a request in days may begin on any weekday" with scenarios {
+  with_july([200, none, 260, 200, 150, 100, 200, 200], "A,2027-07-14,2027-07-14\n", () => {
+    expect run_command("request grid A --limit 5 --days 3") == CommandResult {
+      stdout: """
+        Request: A out for 3 days, with a risk limit of 5% a day
+
+        Window                     Worst day  Expected days short  Verdict
+        2027-07-07 to 2027-07-09           -                    -  no forecast for 2027-07-08
+        2027-07-09 to 2027-07-11  14.500000%           0.22920000  over the limit on 2027-07-09
+        2027-07-10 to 2027-07-12   4.300000%           0.08620000  permitted
+        2027-07-11 to 2027-07-13   4.300000%           0.08620000  permitted
+        2027-07-12 to 2027-07-14   4.300000%           0.08800000  already out on 2027-07-14
+
+        Approved: 2027-07-10 to 2027-07-12
+
+        With A out:
+        Date        Peak MW  Shortfall chance  Expected missing MW
+        2027-07-10      200         4.300000%                4.350
+        2027-07-11      150         4.120000%                2.200
+        2027-07-12      100         0.200000%                0.140
+
+        """,
+    }
+  })
+}
+
+test "a refusal in days doesn't speak of Mondays" with scenarios {
+  with_july([200, 200, 200], "", () => {
+    expect run_command("request grid A --limit 5 --days 3 --from 2027-07-08") == CommandResult {
+      exit_code: 1,
+      stdout: """
+        Request: A out for 3 days, with a risk limit of 5% a day
+
+        Refused: the forecast doesn't cover 3 days, within the dates allowed
+
+        """,
+    }
+  })
+}
+
+test "--days is a whole number from 1, and can't go with --weeks" with scenarios {
+  with_july([100, 100, 100, 100, 100, 100, 100], "", () => {
+    expect run_command("request grid A --limit 5 --days 7 --weeks 1")
+      == refused("give --days or --weeks, but not both")
+    ended = run_command("request grid A --limit 5 --days {each("0", "-1", "1.5", "1 --days 1")}")
+    expect ended.exit_code == 2 and ended.stdout == "" and ended.stderr.contains("--days")
+  })
+}
+
 const example: [(Str, [u8])] = embed "../example/"
 
 // These figures were checked against a separate list of every outcome, in exact fractions.
@@ -466,7 +531,7 @@ test "--from and --until may be a window's own first and last days, and no neare
   level = Forecast { fives: [2; 28], gaps: [none, none], first_row: 0, is_reversed: true }
   asked = Asked {
     limit: 4,
-    weeks: each(1, 2),
+    length: each(:weeks(1), :weeks(2), :days(1), :days(14)),
     from: each(none, 6, 7, 8),
     until: each(none, 19, 20, 21),
   }

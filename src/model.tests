@@ -113,18 +113,20 @@ pub fn Forecast.rows(self) -> Text {
 }
 
 // Returns the first day of the best window for taking out `asking`. `peaks` has a peak or none for
-// each day from day 0, and `limit` is in 256ths.
+// each day from day 0, and `limit` is in 256ths. A window of `length` days may begin every `step`
+// days.
 pub fn best_start(
   asking: Station,
   others: [Station],
   peaks: [Int?],
-  weeks: Int,
+  length: Int,
+  step: Int,
   limit: Int,
 ) -> Int? {
   var permitted = List<(Int, Int, Int)>()
-  for start in 0..peaks.size by 7 {
+  for start in 0..peaks.size by step {
     var is_safe = true, chances = 0, missing = 0
-    for day in start..start + 7 * weeks {
+    for day in start..start + length {
       if day < peaks.size and peaks[day] is some(peak) and not asking.is_away(day) {
         risk = risk_on(others, day, peak)
         if risk.0 > limit { is_safe = false }

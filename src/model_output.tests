@@ -99,19 +99,25 @@ pub fn daily_risks(stations: [Station], peaks: [Int?], is_exact: Bool) -> List<T
 }
 
 type Weeks = Int where 1 <= it <= 3
+type Days = Int where 1 <= it <= 15
+pub type Length = weeks(Weeks) | days(Days)
 type Sixteenths = Int where 0 <= it <= 16
 
 // These run from a little before the forecast to a little after it.
 type EarlyDay = Int where -1 <= it <= 15
 type LateDay = Int where 12 <= it <= 28
 
-pub data Asked { limit: Sixteenths, weeks: Weeks, from: EarlyDay?, until: LateDay? }
+pub data Asked { limit: Sixteenths, length: Length, from: EarlyDay?, until: LateDay? }
 
 fn Asked.limit_text(self) -> Text { percent(16 * @limit, true) }
 
 pub fn Asked.options(self) -> Text {
   var text = "--limit {@limit_text()}"
-  if @weeks > 1 { text.add(" --weeks {@weeks}") }
+  match @length {
+    :weeks(count) => if count > 1 { text.add(" --weeks {count}") }
+    :days(count) => text.add(" --days {count}")
+  }
+
   if @from is some(day) { text.add(" --from {date_of(day)}") }
   if @until is some(day) { text.add(" --until {date_of(day)}") }
   text
@@ -126,7 +132,12 @@ pub fn answer(
   is_exact: Bool,
 ) -> (List<Text>, u8) {
   others = stations[..at] + stations[at + 1..]
-  length = if asked.weeks == 1 { Text("1 week") } else { "{asked.weeks} weeks" }
+  (count, noun, step, weekday) = match asked.length {
+    :weeks(weeks) => (Int(weeks), "week", 7, " from a Monday")
+    :days(days) => (Int(days), "day", 1, "")
+  }
+
+  length = if count == 1 { "1 {noun}" } else { "{count} {noun}s" }
   var lines: List<Text> = [
     "Request: U{at} out for {length}, with a risk limit of {asked.limit_text()} a day",
     "",
@@ -135,17 +146,15 @@ pub fn answer(
   last_forecast = peaks.find_last_where(peak => peak is not none) else panic("there's a peak")
   (earliest, latest) = (asked.from else 0, min(asked.until else last_forecast, last_forecast))
   var windows = List<Text>()
-  for start in 0..peaks.size by 7 {
-    days = days_from(start, asked.weeks)
+  for start in 0..peaks.size by step {
+    days = days_from(start, count * step)
     if peaks[start] is not none and days.all(day => earliest <= day <= latest) {
       windows.push(window_line(stations[at], others, peaks, days, 16 * asked.limit, is_exact))
     }
   }
 
   if windows.is_empty() {
-    lines.push(
-      "Refused: the forecast doesn't cover {length} from a Monday, within the dates allowed"
-    )
+    lines.push("Refused: the forecast doesn't cover {length}{weekday}, within the dates allowed")
     return (lines, 1)
   }
 
@@ -155,19 +164,24 @@ pub fn answer(
 
   allowed =
     List.filled_by(peaks.size, day => if earliest <= day <= latest { peaks[day] } else { none })
-  start = model.best_start(stations[at], others, allowed, asked.weeks, 16 * asked.limit) else {
+  start = model.best_start(
+    stations[at],
+    others,
+    allowed,
+    count * step,
+    step,
+    16 * asked.limit,
+  ) else {
     lines.push("Refused: no window is permitted")
     return (lines, 1)
   }
 
-  days = days_from(start, asked.weeks)
+  days = days_from(start, count * step)
   lines.append(["Approved: {span(start, days[days.size - 1])}", "", "With U{at} out:"])
   (lines + day_lines(others, peaks, days, is_exact), 0)
 }
 
-fn days_from(start: Int, weeks: Weeks) -> List<Int> {
-  List.filled_by(7 * weeks, day => start + day)
-}
+fn days_from(start: Int, count: Int) -> List<Int> { List.filled_by(count, day => start + day) }
 
 // `limit` is in 256ths.
 fn window_line(

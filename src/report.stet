@@ -46,12 +46,15 @@ pub fn daily_risks(units: [Unit], outlook: Outlook, precision: Precision) -> Tex
 // Lists every window that was judged, then the answer, and then the approved window's days.
 pub fn answer(unit: Unit, asked: Request, decision: Decision, precision: Precision) -> Text {
   name = printf.replace_control_chars(unit.name)
-  length = asked.weeks.with_noun("week", "weeks")
+  (length, start) = match asked.length {
+    :weeks(count) => (count.with_noun("week", "weeks"), " from a Monday")
+    :days(count) => (count.with_noun("day", "days"), "")
+  }
+
   var text =
     "Request: {name} out for {length}, with a risk limit of {percent_text(asked.limit)} a day\n\n"
   if decision.windows.is_empty() {
-    return text
-      + "Refused: the forecast doesn't cover {length} from a Monday, within the dates allowed\n"
+    return text + "Refused: the forecast doesn't cover {length}{start}, within the dates allowed\n"
   }
 
   text.add(window_lines(decision.windows, decision.denominator, precision))

@@ -9,10 +9,14 @@ import ./forecast { Day, Outlook, Peak, is_true }
 import ./meaning { installed, over_outcomes, total_weight }
 import ./quantities { Percent, hundred_percent }
 
-pub type Weeks = Int where it >= 1, "has to be 1 or more"
+pub type Count = Int where it >= 1, "has to be 1 or more"
+
+pub type Length =
+  | weeks(Count)  // from a Monday
+  | days(Count)   // from any day
 
 // The outage has to lie inside `allowed`. `limit` is the most that a day's shortfall chance may be.
-pub data Request { weeks: Weeks, allowed: Period, limit: Percent }
+pub data Request { length: Length, allowed: Period, limit: Percent }
 
 pub type Verdict =
   | permitted
@@ -27,12 +31,15 @@ pub data Window { period: Period, days: List<Day>, total: Risk, verdict: Verdict
 pub data Decision { windows: List<Window>, approved: Window?, denominator: Integer }
   where denominator.sign() > 0
 
-// The period is as many weeks as were asked for, from a Monday, inside the allowed dates.
+// The period is as long as was asked for, and inside the allowed dates. Weeks begin on a Monday.
 pub spec fn fits(period: Period, request: Request) -> Bool {
-  time.weekday_of(period.first) == 1
-    and epoch_day(period.last) - epoch_day(period.first) + 1 == 7 * request.weeks
-    and covers(request.allowed, period.first)
-    and covers(request.allowed, period.last)
+  size = epoch_day(period.last) - epoch_day(period.first) + 1
+  has_length = match request.length {
+    :weeks(count) => size == 7 * count and time.weekday_of(period.first) == 1
+    :days(count) => size == count
+  }
+
+  has_length and covers(request.allowed, period.first) and covers(request.allowed, period.last)
 }
 
 // Every day of the period has a forecast, finds `unit` free, and is within the limit without it.
@@ -199,7 +206,7 @@ pub fn decide(units: [Unit], at: Int, peaks: [Peak], request: Request) -> Decisi
   Decision { windows, approved: least_risky(windows), denominator: outlook.denominator }
 }
 
-// A window may begin on any Monday that has a forecast, if it's over by the forecast's last day.
+// A window has to begin on a day that has a forecast, and be over by the forecast's last day.
 fn candidates(peaks: [Peak], request: Request) -> List<Period> {
   claim every period in result { fits(period, request) }
   claim every period: Period {
@@ -211,17 +218,22 @@ fn candidates(peaks: [Peak], request: Request) -> List<Period> {
   }
 
   peaks.filter_map(peak => {
-    period = try weeks_from(peak.date, request.weeks)
+    period = try period_from(peak.date, request.length)
     is_allowed = request.allowed.has(period.first) and request.allowed.has(period.last)
     ends_in_forecast = peaks.any(later => later.date.day_number() >= period.last.day_number())
-    if peak.date.weekday() == 1 and is_allowed and ends_in_forecast { period } else { none }
+    if is_allowed and ends_in_forecast { period } else { none }
   })
 }
 
-// Returns none if the calendar ends first.
-fn weeks_from(first: Date, weeks: Weeks) -> Period? {
-  length = try weeks.checked_mul(7)
-  Period { first, last: try first.plus_days(length - 1) }
+// Returns none if such a window can't begin on that weekday, or if the calendar ends first.
+fn period_from(first: Date, length: Length) -> Period? {
+  size = match length {
+    :weeks(count) if first.weekday() == 1 => try count.checked_mul(7)
+    :weeks(_) => return none
+    :days(count) => count
+  }
+
+  Period { first, last: try first.plus_days(size - 1) }
 }
 
 fn judge(period: Period, unit: Unit, outlook: Outlook, limit: Percent) -> Window {

@@ -18,7 +18,7 @@ fn forecast_of(weeks: [[Int; 7]]) -> List<Peak> {
   })
 }
 
-fn one_week(limit: Percent) -> Request { Request { weeks: 1, allowed: calendar, limit } }
+fn one_week(limit: Percent) -> Request { Request { length: :weeks(1), allowed: calendar, limit } }
 fn Decision.start(self) -> Date? { @approved?.period.first }
 fn Decision.verdicts(self) -> List<Verdict> { @windows.map(window => window.verdict) }
 
@@ -73,7 +73,7 @@ test "a window needs a forecast for every day, and the unit has to be free" {
 test "a window lies wholly inside the allowed dates" {
   allowed = Period { first: date("2027-02-16"), last: date("2027-03-13") }
   decision = ask_for_gas(forecast_of([[0; 7], [50; 7], [50; 7], [0; 7]]), Request {
-    weeks: 2,
+    length: :weeks(2),
     allowed,
     limit: 4,
   })
@@ -82,11 +82,18 @@ test "a window lies wholly inside the allowed dates" {
 }
 
 test "a request that's longer than the forecast, or than the calendar, has no window" {
-  request = Request { ..one_week(100), weeks: each(2, 1_000_000, Int.max_value()) }
+  request = Request { ..one_week(100), length: :weeks(each(2, 1_000_000, Int.max_value())) }
   expect ask_for_gas(forecast_of([[0; 7]]), request).windows.is_empty()
   expect ask_for_gas([Peak { date: date("9999-12-27"), demand: 0 }], one_week(100)).windows
     .is_empty()
   expect ask_for_gas([], one_week(100)).approved is none
+}
+
+test "a request in days may end on the calendar's last day, and no later" {
+  peaks = [Peak { date: calendar.last, demand: 0 }]
+  expect ask_for_gas(peaks, Request { ..one_week(100), length: :days(1) }).start() == calendar.last
+  longer = Request { ..one_week(100), length: :days(each(2, Int.max_value())) }
+  expect ask_for_gas(peaks, longer).windows.is_empty()
 }
 
 type Tens = Int where 0 <= it <= 4
@@ -113,7 +120,7 @@ test "the approved window is the one that the model picks" (
     }
   }
 
-  request = Request { weeks, allowed: calendar, limit: Percent(6.25) * limit }
+  request = Request { length: :weeks(weeks), allowed: calendar, limit: Percent(6.25) * limit }
   expect decide(units, at, peaks, request).start()
-    == model.best_start(asking, others, megawatts, weeks, 16 * limit).map(date_of)
+    == model.best_start(asking, others, megawatts, 7 * weeks, 7, 16 * limit).map(date_of)
 }
