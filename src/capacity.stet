@@ -7,20 +7,29 @@ import ./supply { Supply }
 // The chance that exactly `power` is available is `weight` divided by the table's denominator.
 pub data Row { power: Kilowatts, weight: Integer }
 
+// A range of demands. Both ends are included.
+pub data Span { low: Kilowatts, high: Kilowatts }
+
+pub const any_demand = Span { low: 0, high: Int.max_value() }
+
+// A table serves any demand until it's narrowed.
 pub type Table {
   pub readonly supplies: List<Supply>,
+  pub readonly serves: Span,
   pub readonly rows: List<Row>,
   pub readonly denominator: Integer,
 }
   // The table totals exactly one.
   claim @rows.sum(row => row.weight.value()) == @denominator.value()
   claim @denominator.value() == total_weight(@supplies)
-  // It lists each possible amount once, from the least to the most.
+  // It lists each amount once, from the least to the most.
   claim is_tidy(@rows)
-  // For any demand, it gives the same answers as trying every outcome.
+  // For any demand that it serves, it gives the same answers as trying every outcome.
   claim every measure: Measure {
     every demand: Kilowatts {
-      over_rows(@rows, measure, demand) == over_outcomes(@supplies, measure, demand)
+      if @serves.low <= demand <= @serves.high {
+        over_rows(@rows, measure, demand) == over_outcomes(@supplies, measure, demand)
+      }
     }
   }
 
@@ -35,23 +44,31 @@ pub spec fn over_rows(rows: [Row], measure: Measure, demand: Int) -> Int {
 
 // With no units, it's certain that nothing is available.
 pub fn Table.empty() -> Table {
-  claim result.supplies.is_empty()
+  claim result.supplies.is_empty() and result.serves == any_demand
 
   one = Integer.from_int(1)
-  Table { supplies: [], rows: [Row { power: 0, weight: one }], denominator: one }
+  Table {
+    supplies: [],
+    serves: any_demand,
+    rows: [Row { power: 0, weight: one }],
+    denominator: one,
+  }
 }
 
 pub fn Table.of(supplies: [Supply]) -> Table {
-  claim result.supplies == supplies
+  claim result.supplies == supplies and result.serves == any_demand
 
   var combined = Table.empty()
   for supply in supplies { combined = combined.plus(supply) }
   combined
 }
 
-// Returns the table for these units and one more.
+// Returns the table for these units and one more. It serves a demand if this table serves whatever
+// that unit could leave unmet.
 pub fn Table.plus(self, supply: Supply) -> Table {
   claim result.supplies == @supplies + [supply]
+  claim result.serves.high == @serves.high
+  claim result.serves.low == if @serves.low == 0 { 0 } else { @serves.low + supply.full_power }
 
   var rows = List<Row>()
   rows = with_state(rows, @rows, 0, supply.odds.out)
@@ -62,6 +79,10 @@ pub fn Table.plus(self, supply: Supply) -> Table {
   proof certainty_is_total(@rows, 0)
   Table {
     supplies: (copy @supplies) + [supply],
+    serves: Span {
+      ..@serves,
+      low: if @serves.low == 0 { 0 } else { @serves.low + supply.full_power },
+    },
     rows,
     denominator: @denominator.mul_int(supply.odds.scale),
   }
@@ -132,13 +153,21 @@ pub data Risk { shortfall: Integer, missing: Integer }
   where not shortfall.negative, not missing.negative
 
 pub fn Table.risk(self, demand: Kilowatts) -> Risk {
+  proved require @serves.low <= demand <= @serves.high
   claim result.shortfall.value() == over_outcomes(@supplies, :shortfall, demand)
   claim result.missing.value() == over_outcomes(@supplies, :missing, demand)
 
+  risk_of(@rows, demand)
+}
+
+fn risk_of(rows: [Row], demand: Kilowatts) -> Risk {
+  claim result.shortfall.value() == over_rows(rows, :shortfall, demand)
+  claim result.missing.value() == over_rows(rows, :missing, demand)
+
   var shortfall = Integer.from_int(0), missing = Integer.from_int(0)
-  for done, row in @rows {
-    invariant shortfall.value() == over_rows(@rows[..done], :shortfall, demand)
-    invariant missing.value() == over_rows(@rows[..done], :missing, demand)
+  for done, row in rows {
+    invariant shortfall.value() == over_rows(rows[..done], :shortfall, demand)
+    invariant missing.value() == over_rows(rows[..done], :missing, demand)
 
     if row.power < demand {
       shortfall = shortfall.add(row.weight)
@@ -147,4 +176,36 @@ pub fn Table.risk(self, demand: Kilowatts) -> Risk {
   }
 
   Risk { shortfall, missing }
+}
+
+// Returns a table that gives just the same risks for these demands, and is quicker to add units to,
+// since it has at most three rows outside them.
+pub fn Table.narrowed(take self, serves: Span) -> Table {
+  proved require @serves.low <= serves.low <= serves.high <= @serves.high
+  claim result.supplies == (old self).supplies and result.serves == serves
+
+  var short = take @rows
+  ample = short.split_off(short.partition_point(row => row.power < serves.high))
+  between = short.split_off(short.partition_point(row => row.power < serves.low))
+  rows = pool_short(short, serves.low) + between + pool_ample(ample, serves.high)
+  Table { supplies: take @supplies, serves, rows, denominator: take @denominator }
+}
+
+// These rows fall short of every demand from `low` up, so only their total weight and their mean
+// matter. Two rows that are a kilowatt apart can have both exactly.
+fn pool_short(rows: [Row], low: Kilowatts) -> List<Row> {
+  risk = risk_of(rows, low)
+  mean = risk.missing.div_rem_floor(risk.shortfall) else return []
+  gap = mean.quotient.to_int() else panic("no row is short by more than the demand")
+  upper = Row { power: low - gap, weight: risk.shortfall.sub(mean.remainder) }
+  if mean.remainder.is_zero() { return [upper] }
+  [Row { power: low - gap - 1, weight: mean.remainder }, upper]
+}
+
+// These rows are enough for every demand up to `high`, so only their total weight matters.
+fn pool_ample(rows: [Row], high: Kilowatts) -> List<Row> {
+  if rows.is_empty() { return [] }
+  var weight = Integer.from_int(0)
+  for row in rows { weight = weight.add(row.weight) }
+  [Row { power: high, weight }]
 }

@@ -78,3 +78,27 @@ test "a table agrees with a list of every outcome" (drawn: List<Drawn>, demand: 
   expect built.risk(demand).missing.to_int()
     == short.sum(((power, weight)) => (demand - power) * weight)
 }
+
+type Demand = Int where 0 <= it <= 50
+
+test "a narrowed table is shorter, totals one, and gives the same risks as units are added" (
+  drawn: List<Drawn>,
+  later: Drawn,
+  ends: [Demand; 2],
+) {
+  whole = Table.of(drawn.first_items(6).map(unit => unit.supply()))
+  serves = Span { low: min(ends[0], ends[1]), high: max(ends[0], ends[1]) }
+  narrow = whole.narrowed(serves)
+  expect narrow.rows.count(row => row.power < serves.low or row.power >= serves.high) <= 3
+  check_alike(narrow, whole)
+  check_alike(narrow.plus(later.supply()), whole.plus(later.supply()))
+}
+
+fn check_alike(narrow: Table, whole: Table) {
+  var total = Integer.from_int(0)
+  for row in narrow.rows { total = total.add(row.weight) }
+  expect total == whole.denominator and narrow.denominator == whole.denominator
+  for demand in narrow.serves.low..=narrow.serves.high {
+    expect narrow.risk(demand) == whole.risk(demand)
+  }
+}

@@ -4,7 +4,7 @@ part forecast_proofs
 import big { Integer }
 import parallel
 import time { Date }
-import ./capacity { Risk, Table }
+import ./capacity { Risk, Span, Table }
 import ./fleet { Unit, all_as_scheduled, as_scheduled, fleet_weight, in_service }
 import ./meaning { over_outcomes, total_weight }
 import ./quantities { Kilowatts }
@@ -49,7 +49,7 @@ pub fn assess(units: [Unit], peaks: [Peak]) -> Outlook {
 
 // Neighboring days have nearly the same units in service, so their tables share most of the work.
 // This adds to `shared` the units that are the same on all of these days, and leaves the others to
-// each half of the days.
+// each half of the days. As it goes, it narrows the table to the demands that can still matter.
 fn assess_with(shared: Table, units: [Unit], peaks: [Peak]) -> List<Day> {
   claim result.size == peaks.size
   claim every at, day in result {
@@ -57,7 +57,9 @@ fn assess_with(shared: Table, units: [Unit], peaks: [Peak]) -> List<Day> {
   }
 
   first = peaks.first() else return []
-  var combined = copy shared, changing = List<Unit>()
+  wanted = span_of(peaks)
+  var to_come = units.sum(unit => unit.supply.full_power)
+  var combined = shared.narrowed(left_unmet(wanted, to_come)), changing = List<Unit>()
   for done, unit in units {
     invariant every peak in peaks {
       is_permutation(
@@ -73,7 +75,8 @@ fn assess_with(shared: Table, units: [Unit], peaks: [Peak]) -> List<Day> {
         as_scheduled(unit, peak.date) == as_scheduled(unit, first.date)
       }
 
-      combined = combined.plus(unit.supply_on(first.date))
+      to_come -= unit.supply.full_power
+      combined = combined.plus(unit.supply_on(first.date)).narrowed(left_unmet(wanted, to_come))
     } else {
       changing.push(unit)
     }
@@ -90,6 +93,20 @@ fn assess_with(shared: Table, units: [Unit], peaks: [Peak]) -> List<Day> {
     () => assess_with(combined, changing, peaks[half..]),
   )
   earlier + later
+}
+
+fn span_of(peaks: [Peak]) -> Span {
+  var span = Span { low: Int.max_value(), high: 0 }
+  for peak in peaks {
+    span = Span { low: min(span.low, peak.demand), high: max(span.high, peak.demand) }
+  }
+
+  span
+}
+
+// What may be left of these demands, if up to `power` comes from elsewhere.
+fn left_unmet(demands: Span, power: Kilowatts) -> Span {
+  Span { ..demands, low: max(demands.low - power, 0) }
 }
 
 // The sum of the days' chances is the expected number of days that have a shortfall.
