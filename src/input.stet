@@ -3,9 +3,11 @@
 import csv
 import time { Date }
 import unicode
-import ./fleet { Period, Unit, find_unit, name_key }
+import ./fleet { Period, Unit, calendar, find_unit, name_key }
 import ./forecast { Peak }
 import ./quantities { Kilowatts, Percent, percent_text, read_megawatts, read_percent }
+import ./request { Count }
+import ./schedule { Entry }
 import ./supply { Odds, Supply }
 
 // The message begins with the line, if the mistake is on one.
@@ -16,6 +18,7 @@ const unit_columns: List<Text> = [
 ]
 
 const outage_columns: List<Text> = ["unit", "first_day", "last_day"]
+const request_columns: List<Text> = ["unit", "days", "earliest_day", "latest_day"]
 const peak_columns: List<Text> = ["date", "peak_mw"]
 const digits = ascii_set("0123456789")
 
@@ -53,14 +56,27 @@ pub fn with_outages(take units: List<Unit>, text: Str) -> List<Unit> {
   }
 
   for line in read_lines(text, outage_columns) {
-    name = line.cell("unit")
-    at = find_unit(units, name) else fail line.mistake("no unit is named \"{name}\"")
+    at = line.unit_position(units)
     outage = Period { first: line.date("first_day"), last: line.date("last_day") }
     if outage.last < outage.first { fail line.mistake("last_day is before first_day") }
     units[at].outages.push(outage)
   }
 
   units
+}
+
+// Reads requests.csv, and keeps its order.
+pub fn read_requests(units: [Unit], text: Str) -> List<Entry> {
+  read_lines(text, request_columns).map(line => {
+    (at, days) = (line.unit_position(units), line.count("days"))
+    allowed = Period {
+      first: line.date_if_given("earliest_day") else calendar.first,
+      last: line.date_if_given("latest_day") else calendar.last,
+    }
+
+    if allowed.last < allowed.first { fail line.mistake("latest_day is before earliest_day") }
+    Entry { at, days, allowed }
+  })
 }
 
 // Reads peaks.csv, and returns its days in order.
@@ -179,6 +195,16 @@ fn may_be_one_number(left: [u8], right: [u8]) -> Bool {
   1 <= left.size <= 2 and left.skip(0, digits) == left.size and right.skip(0, digits) == 3
 }
 
+fn Line.unit_position(self, units: [Unit]) -> Size {
+  name = @cell("unit")
+  find_unit(units, name) else fail @mistake("no unit is named \"{name}\"")
+}
+
+fn Line.count(self, column: Str) -> Count {
+  if @cell(column).to_int() is some(number) and number >= 1 { return number }
+  fail @mistake("{column} has to be a whole number, 1 or more")
+}
+
 fn Line.power(self, column: Str) -> Kilowatts {
   read_megawatts(@cell(column))
     else fail @mistake("{column} has to be 0 or more megawatts, with at most 3 decimal places")
@@ -191,6 +217,10 @@ fn Line.percent(self, column: Str) -> Percent {
 
 fn Line.date(self, column: Str) -> Date {
   Date.read(@cell(column)) else fail @mistake("{column} has to be a date, such as 2027-03-31")
+}
+
+fn Line.date_if_given(self, column: Str) -> Date? {
+  if @cell(column).is_empty() { none } else { @date(column) }
 }
 
 fn Line.supply(self) -> Supply {

@@ -1,5 +1,7 @@
 import random
-import ./helpers { date, outages_header, peaks_header, split_message, units_header }
+import ./helpers {
+  date, outages_header, peaks_header, requests_header, split_message, units_header,
+}
 
 fn units_mistake(rows: Str) -> Text {
   _ = read_units(units_header + rows) catch e { return e.message }
@@ -62,6 +64,39 @@ test "a mistake in the outages is refused, with its line" {
   expect outages_mistake("Koradi 8,2027-03-02,2027-03-01") == "line 2: last_day is before first_day"
   expect outages_mistake("Koradi 8,2027-02-01,{each("2027-02-29", "01/03/2027", "")}")
     == "line 2: last_day has to be a date, such as 2027-03-31"
+}
+
+test "requests keep their order, may repeat a unit, and may leave either date blank" {
+  text = "Latest_Day,unit,work,earliest_day,days\n ,koradi 8,boiler,2027-03-09, 14 \n,,,,\n"
+    + "2027-03-01,Koradi 8,,,1\n"
+  expect read_requests(koradi(), text) == [
+    Entry { at: 0, days: 14, allowed: Period { ..calendar, first: date("2027-03-09") } },
+    Entry { at: 0, days: 1, allowed: Period { ..calendar, last: date("2027-03-01") } },
+  ]
+}
+
+fn requests_mistake(rows: Str) -> Text {
+  _ = read_requests(koradi(), requests_header + rows) catch e { return e.message }
+  "accepted"
+}
+
+test "a mistake in the requests is refused, with its line" {
+  expect requests_mistake(each("", "Koradi 8,9,2027-03-01,2027-03-01")) == "accepted"
+  expect requests_mistake("Koradi 8,1,,\nKoradi 9,1,,") == `line 3: no unit is named "Koradi 9"`
+  for days in ["", "0", "-1", "1.5", "1e1", "two", "99999999999999999999"] {
+    expect requests_mistake("Koradi 8,{days},,")
+      == "line 2: days has to be a whole number, 1 or more"
+  }
+
+  expect requests_mistake("Koradi 8,1,2027-02-29,")
+    == "line 2: earliest_day has to be a date, such as 2027-03-31"
+  expect requests_mistake("Koradi 8,1,,-")
+    == "line 2: latest_day has to be a date, such as 2027-03-31"
+  expect requests_mistake("Koradi 8,1,2027-03-02,2027-03-01")
+    == "line 2: latest_day is before earliest_day"
+  expect read_requests(koradi(), "unit,days\n") fails Mistake {
+    message: "the header has no column named earliest_day",
+  }
 }
 
 test "peaks may come in any order, but a day may have only one" {
@@ -175,6 +210,8 @@ test "whatever is typed among the remarks, each file is read in full or refused"
   check_remarks(outages, remarks, position, text => with_outages(koradi(), text))
   peaks = peaks_header + [1, 2, 3].map(n => "2027-03-0{n},{n}00\n").join("")
   check_remarks(peaks, remarks, position, read_peaks)
+  requests = requests_header + [1, 2, 3].map(n => "Koradi 8,{n},,\n").join("")
+  check_remarks(requests, remarks, position, text => read_requests(koradi(), text))
 }
 
 test "a hidden row is refused even if it has no cell for a remark" {
@@ -232,6 +269,7 @@ test "names that read the same are one unit everywhere, and others stay apart" (
     again = retyped(name, space, unseen, position)
     expect units_mistake("{rows}{again},10,5,90,6,4") == "line 7: {again} is listed twice"
     expect find_unit(units, again) == at
+    expect read_requests(units, "{requests_header}{again},1,,")[0].at == at
     planned = with_outages(units, "{outages_header}{again},2027-03-01,2027-03-01")
     expect fleet.names_out_on(planned, date("2027-03-01")) == [name]
   }
