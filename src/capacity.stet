@@ -1,7 +1,7 @@
 // The exact distribution of the power that some units have available.
 import big { Integer }
 import ./meaning { Measure, over_outcomes, score, total_weight, unmet }
-import ./quantities { Kilowatts }
+import ./quantities { Kilowatts, Percent, hundred_percent }
 import ./supply { Supply }
 
 // The chance that exactly `power` is available is `weight` divided by the table's denominator.
@@ -176,6 +176,23 @@ fn risk_of(rows: [Row], demand: Kilowatts) -> Risk {
   }
 
   Risk { shortfall, missing }
+}
+
+pub fn is_within(shortfall: Integer, denominator: Integer, limit: Percent) -> Bool {
+  shortfall.mul_int(hundred_percent).compare(denominator.mul_int(limit.units)) <= 0
+}
+
+// Returns as much of `demand` as can be met within the limit. The answer has to be among the
+// demands that the table serves.
+pub fn Table.firm_power(self, demand: Kilowatts, limit: Percent) -> Kilowatts {
+  var shortfall = Integer.from_int(0)
+  for row in @rows {
+    if row.power >= demand { return demand }
+    shortfall = shortfall.add(row.weight)
+    if not is_within(shortfall, @denominator, limit) { return row.power }
+  }
+
+  demand
 }
 
 // Returns a table that gives just the same risks for these demands, and is quicker to add units to,

@@ -1,13 +1,13 @@
-// Works out the risk on each forecast day.
+// Works out the risk on each forecast day, and the extra power that would bring it within a limit.
 part forecast_proofs
 
 import big { Integer }
 import parallel
 import time { Date }
-import ./capacity { Risk, Span, Table }
+import ./capacity { Risk, Span, Table, is_within }
 import ./fleet { Unit, all_as_scheduled, as_scheduled, fleet_weight, in_service }
 import ./meaning { over_outcomes, total_weight }
-import ./quantities { Kilowatts }
+import ./quantities { Kilowatts, Percent }
 import ./supply { Supply }
 
 pub data Peak { date: Date, demand: Kilowatts }
@@ -38,7 +38,7 @@ pub fn assess(units: [Unit], peaks: [Peak]) -> Outlook {
     denominator = denominator.mul_int(unit.supply.odds.scale)
   }
 
-  days = assess_with(Table.empty(), units, peaks)
+  days = assess_with(Table.empty(), units, peaks, no_search).map(finding => finding.day)
   prove every day in days { is_true(day, fleet_weight(units), units) } by {
     fleet.maintenance_contributes_nothing(units, day.peak.date, :shortfall, day.peak.demand)
     fleet.maintenance_contributes_nothing(units, day.peak.date, :missing, day.peak.demand)
@@ -47,17 +47,38 @@ pub fn assess(units: [Unit], peaks: [Peak]) -> Outlook {
   Outlook { days, denominator }
 }
 
+// `power` is the least extra power that would bring the day within a limit.
+pub data Need { peak: Peak, power: Kilowatts }
+
+// No day may need more than `most`. The smaller that is, the narrower the tables are.
+pub fn needs(
+  units: [Unit],
+  peaks: [Peak],
+  limit: Percent,
+  most: Kilowatts = Int.max_value(),
+) -> List<Need> {
+  assess_with(Table.empty(), units, peaks, Search { limit, most })
+    .map(finding => Need { peak: finding.day.peak, power: finding.need })
+}
+
+data Search { limit: Percent, most: Kilowatts }
+data Finding { day: Day, need: Kilowatts }
+
+// Every day is within this limit already.
+const no_search = Search { limit: 100, most: 0 }
+
 // Neighboring days have nearly the same units in service, so their tables share most of the work.
 // This adds to `shared` the units that are the same on all of these days, and leaves the others to
 // each half of the days. As it goes, it narrows the table to the demands that can still matter.
-fn assess_with(shared: Table, units: [Unit], peaks: [Peak]) -> List<Day> {
+fn assess_with(shared: Table, units: [Unit], peaks: [Peak], search: Search) -> List<Finding> {
   claim result.size == peaks.size
-  claim every at, day in result {
-    day.peak == peaks[at] and comes_from(day, lineup(shared.supplies, units, day.peak.date))
+  claim every at, finding in result {
+    finding.day.peak == peaks[at]
+      and comes_from(finding.day, lineup(shared.supplies, units, peaks[at].date))
   }
 
   first = peaks.first() else return []
-  wanted = span_of(peaks)
+  wanted = left_unmet(span_of(peaks), search.most)
   var to_come = units.sum(unit => unit.supply.full_power)
   var combined = shared.narrowed(left_unmet(wanted, to_come)), changing = List<Unit>()
   for done, unit in units {
@@ -83,16 +104,25 @@ fn assess_with(shared: Table, units: [Unit], peaks: [Peak]) -> List<Day> {
   }
 
   proof same_risks(combined.supplies, changing, shared.supplies, units, peaks)
-  if changing.is_empty() {
-    return peaks.map(peak => Day { peak, risk: combined.risk(peak.demand) })
-  }
+  if changing.is_empty() { return peaks.map(peak => look_up(combined, peak, search)) }
 
   half = peaks.size / 2
   (earlier, later) = parallel.both_complete(
-    () => assess_with(combined, changing, peaks[..half]),
-    () => assess_with(combined, changing, peaks[half..]),
+    () => assess_with(combined, changing, peaks[..half], search),
+    () => assess_with(combined, changing, peaks[half..], search),
   )
   earlier + later
+}
+
+fn look_up(combined: Table, peak: Peak, search: Search) -> Finding {
+  risk = combined.risk(peak.demand)
+  need = if is_within(risk.shortfall, combined.denominator, search.limit) {
+    0
+  } else {
+    peak.demand - combined.firm_power(peak.demand, search.limit)
+  }
+
+  Finding { day: Day { peak, risk }, need }
 }
 
 fn span_of(peaks: [Peak]) -> Span {

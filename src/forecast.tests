@@ -22,3 +22,22 @@ test "each day's risk agrees with a list of every outcome" (
     expect risk.missing.mul_int(model.certain) == outlook.denominator.mul_int(1000 * missing)
   }
 }
+
+type Sixteenths = Int where 0 <= it <= 16
+
+test "each day's need is the model's, however tightly it's bounded" (
+  one: Station,
+  more: List<Station>,
+  drawn: List<(DayIndex, Fives)>,
+  limit: Sixteenths,
+) {
+  stations = [one] + more.first_items(model.most_stations - 1)
+  peaks = drawn.map(((day, fives)) => Peak { date: model.date_of(day), demand: 5000 * fives })
+  expected =
+    drawn.map(((day, fives)) => 1000 * model.need(stations, [(day, 5 * fives)], 16 * limit))
+  for most in [expected.max() else 0, Int.max_value()] {
+    found = needs(units_of(stations), peaks, Percent(6.25) * limit, most)
+    expect found.map(need => need.peak) == peaks
+    expect found.map(need => Int(need.power)) == expected
+  }
+}

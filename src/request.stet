@@ -3,7 +3,7 @@ part request_proofs
 
 import big { Integer }
 import time { Date, epoch_day }
-import ./capacity { Risk }
+import ./capacity { Risk, is_within }
 import ./fleet { Period, Unit, covers, in_service, is_under_maintenance }
 import ./forecast { Day, Outlook, Peak, is_true }
 import ./meaning { installed, over_outcomes, total_weight }
@@ -262,13 +262,9 @@ fn verdict_on(
 
   if dates.first_where(date => unit.is_out_on(date)) is some(clash) { return :already_out(clash) }
 
-  too_risky = days.filter(day => not is_within(day.risk, denominator, limit))
+  too_risky = days.filter(day => not is_within(day.risk.shortfall, denominator, limit))
   risky = too_risky.min_by(day => day.peak.date.day_number()) else return :permitted
   :over_limit(risky.peak.date)
-}
-
-fn is_within(risk: Risk, denominator: Integer, limit: Percent) -> Bool {
-  risk.shortfall.mul_int(hundred_percent).compare(denominator.mul_int(limit.units)) <= 0
 }
 
 fn least_risky(windows: [Window]) -> Window? {
