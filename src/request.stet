@@ -203,11 +203,12 @@ pub fn decide(units: [Unit], at: Int, peaks: [Peak], request: Request) -> Decisi
     }
   }
 
-  Decision { windows, approved: least_risky(windows), denominator: outlook.denominator }
+  approved = least_risky(windows, window => window.verdict is :permitted)
+  Decision { windows, approved, denominator: outlook.denominator }
 }
 
 // A window has to begin on a day that has a forecast, and be over by the forecast's last day.
-fn candidates(peaks: [Peak], request: Request) -> List<Period> {
+pub fn candidates(peaks: [Peak], request: Request) -> List<Period> {
   claim every period in result { fits(period, request) }
   claim every period: Period {
     if fits(period, request)
@@ -267,15 +268,15 @@ fn verdict_on(
   :over_limit(risky.peak.date)
 }
 
-fn least_risky(windows: [Window]) -> Window? {
-  claim if result is some(chosen) { chosen.verdict is :permitted and windows.has(chosen) }
+pub fn least_risky(windows: [Window], is_eligible: pure fn(Window) -> Bool) -> Window? {
+  claim if result is some(chosen) { is_eligible(chosen) and windows.has(chosen) }
   claim every window in windows {
-    if window.verdict is :permitted { result is some(chosen) and ranks_no_lower(chosen, window) }
+    if is_eligible(window) { result is some(chosen) and ranks_no_lower(chosen, window) }
   }
 
   var best: Window? = none
   for window in windows {
-    if window.verdict is not :permitted { continue }
+    if not is_eligible(window) { continue }
     if best is some(leader) and not is_better(window, leader) { continue }
     best = window
   }
