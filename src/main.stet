@@ -7,12 +7,13 @@ import ./figures { Precision }
 import ./fleet { Period, Unit, calendar, covers }
 import ./forecast { Peak }
 import ./input
-import ./quantities
+import ./plan
+import ./quantities { Percent }
 import ./report
 import ./request { Count, Length, Request }
 
 // Works out the chance of a generation shortfall. FOLDER holds units.csv, outages.csv and
-// peaks.csv.
+// peaks.csv, and for a plan, requests.csv.
 data Options {
   exact: Bool,  // print every digit, instead of rounding up
   command: Command,
@@ -22,6 +23,7 @@ type Command =
   | capacity(folder: cli.File, date: Date)  // print the capacity table for the week that has DATE
   | days(folder: cli.File)  // print each day's shortfall chance and expected missing power
   | request(folder: cli.File, unit: Text, Terms)  // find the least risky window to take UNIT out
+  | plan(folder: cli.File, PlanTerms)  // find a window for each row of requests.csv, in order
 
 data Terms {
   limit: Text,    // the highest shortfall chance to allow on any day, in percent
@@ -31,7 +33,12 @@ data Terms {
   until: Date?,   // the latest day that it may be out
 }
 
+data PlanTerms {
+  limit: Text,  // the highest shortfall chance to allow on any day, in percent
+}
+
 Options is cli.Cli { command as "COMMAND" }
+PlanTerms is cli.Cli { limit as "--limit PERCENT" }
 
 Terms is cli.Cli {
   limit as "--limit PERCENT", from as "--from DATE", until as "--until DATE"
@@ -66,6 +73,7 @@ fn run(options: Options) -> Output {
       Output { text: report.daily_risks(units, outlook, precision) }
     }
     :request(folder, name, terms) => run_request(folder.path(), name, terms, precision)
+    :plan(folder, terms) => run_plan(folder.path(), read_limit(terms.limit), precision)
   }
 }
 
@@ -78,6 +86,22 @@ fn run_request(folder: Path, name: Str, terms: Terms, precision: Precision) -> O
     text: report.answer(units[at], asked, decision, precision),
     exit_code: if decision.approved is none { 1 } else { 0 },
   }
+}
+
+fn run_plan(folder: Path, limit: Percent, precision: Precision) -> Output {
+  units = read_fleet(folder)
+  peaks = read_forecast(folder)
+  entries = read_file(folder, "requests.csv", text => input.read_requests(units, text))
+  made = plan.make(units, peaks, entries, limit)
+  Output {
+    text: report.season(made, precision),
+    exit_code: if made.answers.all(answer => answer.outcome is :approved(_)) { 0 } else { 1 },
+  }
+}
+
+fn read_limit(text: Str) -> Percent {
+  quantities.read_percent(text)
+    else fail BadInput { message: "--limit has to be a percentage from 0 to 100, such as 0.5%" }
 }
 
 fn Terms.request(self) -> Request {
@@ -98,8 +122,7 @@ fn Terms.request(self) -> Request {
     }
   }
 
-  limit = quantities.read_percent(@limit)
-    else fail BadInput { message: "--limit has to be a percentage from 0 to 100, such as 0.5%" }
+  limit = read_limit(@limit)
   allowed = Period { first: @from else calendar.first, last: @until else calendar.last }
   if allowed.last < allowed.first { fail BadInput { message: "--until is before --from" } }
   if @days is not none and @weeks is not none {

@@ -1,7 +1,7 @@
 // These tests run the real main on a simulated machine. The small grid's figures were worked out by
 // hand.
 import server/scenarios { CommandResult, run_command, write_file }
-import ./helpers { outages_header, peaks_header, split_message, units_header }
+import ./helpers { outages_header, peaks_header, requests_header, split_message, units_header }
 import ./model { DayIndex, Forecast, Station, date_of }
 import ./model_output { Asked, lines_of }
 
@@ -260,7 +260,8 @@ test "a peak that's split at a comma gives no risk and no approval" with scenari
 
   (peaks, line) = cases[each(0..cases.size)]
   with_peaks(peaks, () => {
-    for command in ["request grid A --limit 5", "days grid"] {
+    write_file("grid/requests.csv", requests_header + "A,1,,\n")
+    for command in ["request grid A --limit 5", "days grid", "plan grid --limit 5"] {
       expect run_command(command) == refused("peaks.csv: line {line}: {split_message}")
     }
   })
@@ -357,7 +358,13 @@ test "a unit's name can't add a line of its own to a report" with scenarios {
     name = "\"Coal\nApproved: now\""
     write_file("grid/units.csv", "{units_header}{name},100,50,90,6,4\n")
     write_file("grid/outages.csv", "{outages_header}{name},2027-03-01,2027-03-01\n")
-    command = each(Text("days grid"), "capacity grid 2027-03-01", "request grid {name} --limit 0")
+    write_file("grid/requests.csv", "{requests_header}{name},1,,\n")
+    command = each(
+      Text("days grid"),
+      "capacity grid 2027-03-01",
+      "request grid {name} --limit 0",
+      "plan grid --limit 0",
+    )
     printed = run_command(command).stdout
     expect printed.contains("Coal\u{fffd}Approved: now") and not printed.contains("\nApproved")
   })
@@ -366,7 +373,7 @@ test "a unit's name can't add a line of its own to a report" with scenarios {
 const three_units = units_header + "A,200,100,90,6,4\nB,200,100,90,6,4\nC,100,50,95,3,2\n"
 
 // The peaks begin on Wednesday, July 7, and none stands for a day that has no forecast.
-fn with_july(peaks: [Int?], outages: Str, scene: fn()) {
+fn with_july(peaks: [F64?], outages: Str, scene: fn()) {
   var rows = copy peaks_header
   for at, peak in peaks {
     if peak is some(megawatts) { rows.add("2027-07-{(7 + at).zero_pad(2)},{megawatts}\n") }
@@ -425,6 +432,169 @@ test "--days is a whole number from 1, and can't go with --weeks" with scenarios
       == refused("give --days or --weeks, but not both")
     ended = run_command("request grid A --limit 5 --days {each("0", "-1", "1.5", "1 --days 1")}")
     expect ended.exit_code == 2 and ended.stdout == "" and ended.stderr.contains("--days")
+  })
+}
+
+test "a plan's lines have every approved outage in place, even later ones" with scenarios {
+  requests = """
+    unit,days,earliest_day,latest_day
+    A,2,,
+    b,2,2027-07-08,2027-07-12
+    C,1,2027-07-09,2027-07-09
+    """
+  with_july([200, 100, 100, 200, 150, 300], "", () => {
+    write_file("grid/requests.csv", requests)
+    expect run_command("plan grid --limit 5") == CommandResult {
+      stdout: """
+        Plan: 3 requests, with a risk limit of 5% a day
+
+        Unit  Window                    Worst day  Verdict
+        A     2027-07-08 to 2027-07-09  4.000000%  approved
+        B     2027-07-10 to 2027-07-11  4.300000%  approved
+        C     2027-07-09                4.000000%  approved
+
+        Expected days of shortfall: 0.01571600 before, 0.13822000 after, of 6
+
+        """,
+    }
+  })
+}
+
+test "a plan says what each refusal needs, and which days are already over the limit"
+    with scenarios {
+  requests = """
+    unit,days,earliest_day,latest_day
+    A,2,,2027-07-08
+    B,1,2027-07-08,2027-07-08
+    C,1,2027-07-09,
+    A,2,2027-07-09,
+    B,2,2027-07-09,
+    """
+  with_july([320.5, 280, 100, 100], "", () => {
+    write_file("grid/requests.csv", requests)
+    expect run_command("plan grid --limit 5") == CommandResult {
+      exit_code: 1,
+      stdout: """
+        Plan: 5 requests, with a risk limit of 5% a day
+
+        Unit  Window                      Worst day  Verdict
+        A     2027-07-07 to 2027-07-08  100.000000%  refused: needs 120.5 MW more
+        B     2027-07-08                 14.500000%  refused: needs 80 MW more
+        C     2027-07-09                  4.000000%  approved
+        A     2027-07-09 to 2027-07-10    4.000000%  approved
+        B     2027-07-09 to 2027-07-10  100.000000%  refused: needs 100 MW more
+
+        Already over the limit:
+        Date        Peak MW  Shortfall chance  Expected missing MW
+        2027-07-07    320.5         8.416000%                2.813
+
+        Expected days of shortfall: 0.09450000 before, 0.13634000 after, of 4
+
+        """,
+    }
+  })
+}
+
+test "a later approval counts against an earlier refusal's windows" with scenarios {
+  requests = """
+    unit,days,earliest_day,latest_day
+    A,1,,
+    C,1,2027-07-08,2027-07-08
+    """
+  with_july([300, 260, 450], "", () => {
+    write_file("grid/requests.csv", requests)
+    expect run_command("plan grid --limit 9") == CommandResult {
+      exit_code: 1,
+      stdout: """
+        Plan: 2 requests, with a risk limit of 9% a day
+
+        Unit  Window       Worst day  Verdict
+        A     2027-07-07  14.500000%  refused: needs 100 MW more
+        C     2027-07-08   8.200000%  approved
+
+        Already over the limit:
+        Date        Peak MW  Shortfall chance  Expected missing MW
+        2027-07-09      450        20.620000%               19.975
+
+        Expected days of shortfall: 0.22656000 before, 0.29838000 after, of 3
+
+        """,
+    }
+  })
+}
+
+test "a plan with exact figures, a repeated unit and no free window" with scenarios {
+  requests = """
+    Latest_Day,unit,work,earliest_day,days
+    ,A,boiler,,2
+    ,A,turbine,,2
+    2027-07-08,C,gates,2027-07-07,3
+    """
+  with_july([150, 150, none, 50, 200, 100, 100, 100, 250], "A,2027-07-14,2027-07-15\n", () => {
+    write_file("grid/requests.csv", requests)
+    expect run_command("plan grid --limit 4% --exact") == CommandResult {
+      exit_code: 1,
+      stdout: """
+        Plan: 3 requests, with a risk limit of 4% a day
+
+        Unit  Window                    Worst day  Verdict
+        A     2027-07-12 to 2027-07-13  0.2%       approved
+        A     2027-07-07 to 2027-07-08  4.12%      refused: needs 50 MW more
+        C     -                         -          refused: no free window in the forecast
+
+        Already over the limit:
+        Date        Peak MW  Shortfall chance  Expected missing MW
+        2027-07-15      250  11.8%             10.25
+
+        Expected days of shortfall: 0.125424 before, 0.129264 after, of 8
+
+        """,
+    }
+  })
+}
+
+test "a plan of no requests keeps its heading, and exits with 0 even over the limit"
+    with scenarios {
+  with_july([450], "", () => {
+    write_file("grid/requests.csv", requests_header)
+    expect run_command("plan grid --limit 9") == CommandResult {
+      stdout: """
+        Plan: 0 requests, with a risk limit of 9% a day
+
+        Unit  Window  Worst day  Verdict
+
+        Already over the limit:
+        Date        Peak MW  Shortfall chance  Expected missing MW
+        2027-07-07      450        20.620000%               19.975
+
+        Expected days of shortfall: 0.20620000 before, 0.20620000 after, of 1
+
+        """,
+    }
+  })
+}
+
+test "a mistake in requests.csv stops a plan, and no other command" with scenarios {
+  with_july([100, 100], "", () => {
+    expect run_command("plan grid --limit 5")
+      == refused("grid/requests.csv: no such file or folder")
+    write_file("grid/requests.csv", requests_header + "A,1,,\nB,0,,\n")
+    expect run_command("plan grid --limit 5")
+      == refused("requests.csv: line 3: days has to be a whole number, 1 or more")
+    for command in ["days grid", "capacity grid 2027-07-07", "request grid A --limit 5 --days 1"] {
+      expect run_command(command).exit_code == 0
+    }
+  })
+}
+
+test "a plan needs one limit, and takes none of a request's other options" with scenarios {
+  with_july([100], "", () => {
+    write_file("grid/requests.csv", requests_header)
+    expect run_command("plan grid --limit 101")
+      == refused("--limit has to be a percentage from 0 to 100, such as 0.5%")
+    for terms in ["", "--limit 1 --limit 2", "--limit 1 --days 2"] {
+      expect run_command("plan grid {terms}").exit_code == 2
+    }
   })
 }
 

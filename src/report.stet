@@ -6,6 +6,7 @@ import unicode
 import ./figures { Precision, chance_text, expected_days_text, expected_power_text, shows }
 import ./fleet { Period, Unit, names_out_on }
 import ./forecast { Day, Outlook }
+import ./plan { Answer, Plan }
 import ./quantities { megawatts_text, percent_text }
 import ./request { Decision, Request, Verdict, Window }
 import ./sheets { Sheet }
@@ -37,10 +38,13 @@ pub fn daily_risks(units: [Unit], outlook: Outlook, precision: Precision) -> Tex
     )
   }
 
-  expected_days =
-    expected_days_text(forecast.total_risk(outlook.days).shortfall, outlook.denominator, precision)
+  expected_days = total_text(outlook, precision)
   sections.push("Expected days of shortfall: {expected_days} of {outlook.days.size}\n")
   sections.join("\n")
+}
+
+fn total_text(outlook: Outlook, precision: Precision) -> Text {
+  expected_days_text(forecast.total_risk(outlook.days).shortfall, outlook.denominator, precision)
 }
 
 // Lists every window that was judged, then the answer, and then the approved window's days.
@@ -94,6 +98,46 @@ fn window_cells(window: Window, denominator: Integer, precision: Precision) -> L
   }
 
   ["{window.period}", worst, total, verdict_text(window.verdict)]
+}
+
+// Lists each request's outcome, then any days that are over the limit, and then the totals.
+pub fn season(made: Plan, precision: Precision) -> Text {
+  var lines: List<List<Text>> = [["Unit", "Window", "Worst day", "Verdict"]]
+  for row in made.answers { lines.push(answer_cells(row, made.after, precision)) }
+
+  requests = made.answers.size.with_noun("request", "requests")
+  var sections: List<Text> = [
+    "Plan: {requests}, with a risk limit of {percent_text(made.limit)} a day\n",
+    unicode.format_table(lines, [:left, :left, figure_side(precision)]),
+  ]
+
+  risky = made.days_over_limit()
+  if not risky.is_empty() {
+    sections.push("Already over the limit:\n" + day_lines(risky, made.after.denominator, precision))
+  }
+
+  (before, after) = (total_text(made.before, precision), total_text(made.after, precision))
+  sections.push(
+    "Expected days of shortfall: {before} before, {after} after, of {made.after.days.size}\n"
+  )
+  sections.join("\n")
+}
+
+fn answer_cells(row: Answer, after: Outlook, precision: Precision) -> List<Text> {
+  name = printf.replace_control_chars(row.name)
+  match row.outcome {
+    :approved(period) => {
+      worst = worst_shortfall(after.days.filter(day => period.has(day.peak.date)))
+      [name, "{period}", chance_text(worst, after.denominator, precision), "approved"]
+    }
+    :refused(shown) => [
+      name,
+      "{shown.window.period}",
+      chance_text(worst_shortfall(shown.window.days), shown.denominator, precision),
+      "refused: needs {megawatts_text(shown.need)} MW more",
+    ]
+    :no_free_window => [name, "-", "-", "refused: no free window in the forecast"]
+  }
 }
 
 spec fn highest_shortfall(days: [Day]) -> Int {
