@@ -3,7 +3,8 @@
 import server/scenarios { CommandResult, run_command, write_file }
 import ./helpers { outages_header, peaks_header, requests_header, split_message, units_header }
 import ./model { DayIndex, Forecast, Station, date_of }
-import ./model_output { Asked, lines_of }
+import ./model_output { Asked, Sixteenths, lines_of }
+import ./model_plan { Row }
 
 // March 1, 2027 is a Monday.
 fn with_tool(scene: fn()) {
@@ -711,4 +712,54 @@ test "--from and --until may be a window's own first and last days, and no neare
     level.rows(),
     () => check_request([steady, steady], 0, level, asked, false),
   )
+}
+
+fn check_plan(
+  stations: [Station],
+  drawn: Forecast,
+  rows: [Row],
+  limit: Sixteenths,
+  is_exact: Bool,
+) {
+  write_file("grid/requests.csv", requests_header + model_plan.request_rows(stations, rows))
+  (lines, exit_code) = model_plan.answer(stations, drawn.peaks(), rows, 16 * limit, is_exact)
+  check_command(
+    "plan grid --limit {model_output.percent(16 * limit, true)}",
+    is_exact,
+    lines,
+    exit_code,
+  )
+}
+
+test "plan prints what the model does" (
+  one: Station,
+  more: List<Station>,
+  drawn: Forecast,
+  rows: List<Row>,
+  limit: Sixteenths,
+  is_exact: Bool,
+) with scenarios {
+  stations = [one] + more.first_items(model.most_stations - 1)
+  with_grid(
+    stations,
+    drawn.rows(),
+    () => check_plan(stations, drawn, rows.first_items(8), limit, is_exact),
+  )
+}
+
+// Drawn stations are often too weak to spare any, but these can spare one or two on most days.
+test "plan prints what the model does when requests compete for the same days" (
+  drawn: Forecast,
+  rows: [Row; 8],
+  limit: Sixteenths,
+) with scenarios {
+  stations = List.filled_by(4, at => Station {
+    partial_tens: 3,
+    extra_tens: at,
+    out_quarters: 1,
+    partial_quarters: 1,
+    outages: [(5 * at, 2), none],
+  })
+
+  with_grid(stations, drawn.rows(), () => check_plan(stations, drawn, rows, limit, true))
 }

@@ -143,10 +143,9 @@ pub fn best_start(
   permitted.sorted().first().map(best => best.2)
 }
 
-// The least extra megawatts that bring all of the days within `limit`. Every figure here is a
-// multiple of 5.
-pub fn need(stations: [Station], peaks: [(Int, Int)], limit: Int) -> Int {
+// The least extra megawatts that bring the day within `limit`. Every power here is a multiple of 5.
+pub fn need(stations: [Station], day: Int, peak: Int, limit: Int) -> Int {
   var extra = 0
-  while peaks.any(((day, peak)) => risk_on(stations, day, peak - extra).0 > limit) { extra += 5 }
+  while risk_on(stations, day, peak - extra).0 > limit { extra += 5 }
   extra
 }

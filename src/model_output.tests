@@ -8,7 +8,7 @@ pub fn lines_of(output: Str) -> List<Text> {
 }
 
 // Prints a number of 256ths, which 8 places are enough to hold.
-fn figure(amount: Int, places: Int, is_exact: Bool) -> Text {
+pub fn figure(amount: Int, places: Int, is_exact: Bool) -> Text {
   shown = if is_exact { 8 } else { places }
   one = 10.pow(shown)
   units = (amount * one).ceil_div(certain)
@@ -16,9 +16,9 @@ fn figure(amount: Int, places: Int, is_exact: Bool) -> Text {
   if is_exact { text.without_trailing_zeros() } else { text }
 }
 
-fn percent(chance: Int, is_exact: Bool) -> Text { "{figure(100 * chance, 6, is_exact)}%" }
+pub fn percent(chance: Int, is_exact: Bool) -> Text { "{figure(100 * chance, 6, is_exact)}%" }
 
-fn span(first: Int, last: Int) -> Text {
+pub fn span(first: Int, last: Int) -> Text {
   if first == last { "{date_of(first)}" } else { "{date_of(first)} to {date_of(last)}" }
 }
 
@@ -71,7 +71,7 @@ fn risk_of(stations: [Station], peaks: [Int?], day: Int) -> (Int, Int) {
   risk_on(stations, day, peaks[day] else panic("the day has a forecast"))
 }
 
-fn day_lines(stations: [Station], peaks: [Int?], days: [Int], is_exact: Bool) -> List<Text> {
+pub fn day_lines(stations: [Station], peaks: [Int?], days: [Int], is_exact: Bool) -> List<Text> {
   var lines: List<Text> = ["Date Peak MW Shortfall chance Expected missing MW"]
   for day in days {
     peak = peaks[day] else panic("the day has a forecast")
@@ -101,7 +101,7 @@ pub fn daily_risks(stations: [Station], peaks: [Int?], is_exact: Bool) -> List<T
 type Weeks = Int where 1 <= it <= 3
 type Days = Int where 1 <= it <= 15
 pub type Length = weeks(Weeks) | days(Days)
-type Sixteenths = Int where 0 <= it <= 16
+pub type Sixteenths = Int where 0 <= it <= 16
 
 // These run from a little before the forecast to a little after it.
 type EarlyDay = Int where -1 <= it <= 15
@@ -181,7 +181,7 @@ pub fn answer(
   (lines + day_lines(others, peaks, days, is_exact), 0)
 }
 
-fn days_from(start: Int, count: Int) -> List<Int> { List.filled_by(count, day => start + day) }
+pub fn days_from(start: Int, count: Int) -> List<Int> { List.filled_by(count, day => start + day) }
 
 // `limit` is in 256ths.
 fn window_line(
