@@ -1,6 +1,8 @@
 // The exact distribution of the power that some units have available.
+part capacity_proofs
+
 import big { Integer }
-import ./meaning { Measure, over_outcomes, score, total_weight, unmet }
+import ./meaning { Measure, can_meet, is_need, over_outcomes, score, total_weight, unmet }
 import ./quantities { Kilowatts, Percent, hundred_percent }
 import ./supply { Supply }
 
@@ -185,44 +187,105 @@ pub fn is_within(shortfall: Integer, denominator: Integer, limit: Percent) -> Bo
 // Returns as much of `demand` as can be met within the limit. The answer has to be among the
 // demands that the table serves.
 pub fn Table.firm_power(self, demand: Kilowatts, limit: Percent) -> Kilowatts {
-  var shortfall = Integer.from_int(0)
-  for row in @rows {
-    if row.power >= demand { return demand }
-    shortfall = shortfall.add(row.weight)
-    if not is_within(shortfall, @denominator, limit) { return row.power }
+  proved require @serves.low <= demand <= @serves.high
+  claim result <= demand
+  claim if can_meet(@supplies, @serves.low, limit) {
+    is_need(demand - result, @supplies, demand, limit)
   }
 
+  var shortfall = Integer.from_int(0)
+  for done, row in @rows {
+    invariant shortfall.value() == @rows[..done].sum(earlier => earlier.weight.value())
+    invariant shortfall.value() * hundred_percent <= limit.units * @denominator.value()
+    invariant every earlier in @rows[..done] { earlier.power < demand }
+
+    proof short_rows_come_first(@rows, done, min(row.power, demand))
+    if row.power >= demand { return demand }
+    shortfall = shortfall.add(row.weight)
+    if not is_within(shortfall, @denominator, limit) {
+      proof short_rows_come_first(@rows, done + 1, row.power + 1)
+      prove if row.power < @serves.low {
+        over_rows(@rows, :shortfall, row.power + 1) <= over_rows(@rows, :shortfall, @serves.low)
+      }
+
+      return row.power
+    }
+  }
+
+  proof short_rows_come_first(@rows, @rows.size, demand)
   demand
 }
 
 // Returns a table that gives just the same risks for these demands, and is quicker to add units to,
 // since it has at most three rows outside them.
 pub fn Table.narrowed(take self, serves: Span) -> Table {
-  proved require @serves.low <= serves.low <= serves.high <= @serves.high
+  require @serves.low <= serves.low <= serves.high <= @serves.high
   claim result.supplies == (old self).supplies and result.serves == serves
 
+  spec whole = @rows
   var short = take @rows
   ample = short.split_off(short.partition_point(row => row.power < serves.high))
   between = short.split_off(short.partition_point(row => row.power < serves.low))
+  prove whole == short + between + ample
   rows = pool_short(short, serves.low) + between + pool_ample(ample, serves.high)
+  prove is_alike(rows, whole, serves.low, serves.high)
+  proof certainty_is_total(rows, serves.low)
+  proof certainty_is_total(whole, serves.low)
   Table { supplies: take @supplies, serves, rows, denominator: take @denominator }
 }
 
 // These rows fall short of every demand from `low` up, so only their total weight and their mean
 // matter. Two rows that are a kilowatt apart can have both exactly.
 fn pool_short(rows: [Row], low: Kilowatts) -> List<Row> {
+  proved require every row in rows { row.weight.value() > 0 and row.power < low }
+  claim is_tidy(result) and every row in result { row.power < low }
+  claim is_alike(result, rows, low, Int.max_value())
+
   risk = risk_of(rows, low)
+  proof all_fall_short(rows, low, low)
   mean = risk.missing.div_rem_floor(risk.shortfall) else return []
   gap = mean.quotient.to_int() else panic("no row is short by more than the demand")
   upper = Row { power: low - gap, weight: risk.shortfall.sub(mean.remainder) }
-  if mean.remainder.is_zero() { return [upper] }
-  [Row { power: low - gap - 1, weight: mean.remainder }, upper]
+  pooled: List<Row> = if mean.remainder.is_zero() {
+    [upper]
+  } else {
+    [Row { power: low - gap - 1, weight: mean.remainder }, upper]
+  }
+
+  prove over_rows(pooled, :shortfall, low) == risk.shortfall.value()
+  prove over_rows(pooled, :missing, low) == risk.missing.value()
+  prove every measure: Measure {
+    every demand: Kilowatts {
+      if low <= demand {
+        over_rows(pooled, measure, demand) == over_rows(rows, measure, demand)
+      }
+    }
+  } by {
+    all_fall_short(rows, low, demand)
+    all_fall_short(pooled, low, demand)
+  }
+
+  pooled
 }
 
 // These rows are enough for every demand up to `high`, so only their total weight matters.
 fn pool_ample(rows: [Row], high: Kilowatts) -> List<Row> {
+  proved require every row in rows { row.weight.value() > 0 and row.power >= high }
+  claim is_tidy(result) and every row in result { row.power >= high }
+  claim is_alike(result, rows, 0, high)
+
   if rows.is_empty() { return [] }
   var weight = Integer.from_int(0)
   for row in rows { weight = weight.add(row.weight) }
+  prove every measure: Measure {
+    every demand: Kilowatts {
+      if demand <= high {
+        over_rows(rows, measure, demand) == weight.value() * score(measure, 0)
+      }
+    }
+  } by {
+    all_are_enough(rows, measure, demand)
+  }
+
   [Row { power: high, weight }]
 }

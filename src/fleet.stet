@@ -1,7 +1,8 @@
 // The generating units, and when each is under maintenance.
 import time { Date }
 import unicode
-import ./meaning { Measure, over_outcomes, total_weight, unmet }
+import ./meaning { Measure, can_meet, over_outcomes, total_weight, unmet }
+import ./quantities { Percent }
 import ./supply { Odds, Supply }
 
 // Both ends are included.
@@ -121,6 +122,58 @@ pub proof fn maintenance_contributes_nothing(
 
   idle_units_scale_the_total(units, date)
   idle_units_scale_each_figure(units, date, measure, demand)
+}
+
+pub proof fn idle_units_meet_nothing(units: [Unit], date: Date, demand: Int, limit: Percent) {
+  require demand >= 0
+
+  spec whole = all_as_scheduled(units, date)
+  spec running = in_service(units, date)
+  claim can_meet(whole, demand, limit) == can_meet(running, demand, limit)
+
+  maintenance_contributes_nothing(units, date, :shortfall, demand)
+  meaning.no_riskier_can_meet(whole, demand, running, demand, limit)
+  meaning.no_riskier_can_meet(running, demand, whole, demand, limit)
+}
+
+// Taking a unit out never raises the demand that can be met, and lowers it by no more than its
+// capacity.
+pub proof fn cost_of_an_outage(units: [Unit], at: Int, date: Date, demand: Int, limit: Percent) {
+  require 0 <= at < units.size, demand >= 0
+
+  spec whole = in_service(units, date)
+  spec others = in_service(units.without(at), date)
+  claim if can_meet(others, demand, limit) { can_meet(whole, demand, limit) }
+  claim if can_meet(whole, demand, limit) {
+    can_meet(others, unmet(demand, units[at].supply.full_power), limit)
+  }
+
+  in_service_without(units, at, date)
+  if is_under_maintenance(units[at], date) {
+    meaning.less_can_be_met(others, unmet(demand, units[at].supply.full_power), demand, limit)
+  } else {
+    meaning.limit_ignores_order(whole, others + [units[at].supply], demand, limit)
+    meaning.worth_of_a_unit(others, units[at].supply, demand, limit)
+  }
+}
+
+pub proof fn in_service_without(units: [Unit], at: Int, date: Date) {
+  require 0 <= at < units.size
+  decreases units.size
+  claim if is_under_maintenance(units[at], date) {
+    in_service(units, date) == in_service(units.without(at), date)
+  } else {
+    is_permutation(
+      in_service(units, date),
+      in_service(units.without(at), date) + [units[at].supply],
+    )
+  }
+
+  earlier = units[..units.size - 1]
+  if at < earlier.size {
+    prove units.without(at) == earlier.without(at) + [units[units.size - 1]]
+    in_service_without(earlier, at, date)
+  }
 }
 
 spec fn idle_weight(units: [Unit], date: Date) -> Int {

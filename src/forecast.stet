@@ -6,7 +6,7 @@ import parallel
 import time { Date }
 import ./capacity { Risk, Span, Table, is_within }
 import ./fleet { Unit, all_as_scheduled, as_scheduled, fleet_weight, in_service }
-import ./meaning { over_outcomes, total_weight }
+import ./meaning { can_meet, is_need, over_outcomes, total_weight, unmet }
 import ./quantities { Kilowatts, Percent }
 import ./supply { Supply }
 
@@ -50,6 +50,18 @@ pub fn assess(units: [Unit], peaks: [Peak]) -> Outlook {
 // `power` is the least extra power that would bring the day within a limit.
 pub data Need { peak: Peak, power: Kilowatts }
 
+pub spec fn is_true_need(need: Need, units: [Unit], limit: Percent) -> Bool {
+  is_need(need.power, in_service(units, need.peak.date), need.peak.demand, limit)
+}
+
+pub spec fn are_needs(found: [Need], units: [Unit], peaks: [Peak], limit: Percent) -> Bool {
+  found.map(need => need.peak) == peaks and every need in found { is_true_need(need, units, limit) }
+}
+
+pub spec fn needs_at_most(most: Int, units: [Unit], peak: Peak, limit: Percent) -> Bool {
+  peak.demand <= most or can_meet(in_service(units, peak.date), peak.demand - most, limit)
+}
+
 // No day may need more than `most`. The smaller that is, the narrower the tables are.
 pub fn needs(
   units: [Unit],
@@ -57,8 +69,21 @@ pub fn needs(
   limit: Percent,
   most: Kilowatts = Int.max_value(),
 ) -> List<Need> {
-  assess_with(Table.empty(), units, peaks, Search { limit, most })
-    .map(finding => Need { peak: finding.day.peak, power: finding.need })
+  claim result.size == peaks.size and every at, need in result { need.peak == peaks[at] }
+  claim every need in result {
+    if needs_at_most(most, units, need.peak, limit) { is_true_need(need, units, limit) }
+  }
+
+  findings = assess_with(Table.empty(), units, peaks, Search { limit, most })
+  prove every at, finding in findings {
+    if needs_at_most(most, units, peaks[at], limit) {
+      is_need(finding.need, in_service(units, peaks[at].date), peaks[at].demand, limit)
+    }
+  } by {
+    idle_units_change_no_need(finding.need, units, peaks[at], Search { limit, most })
+  }
+
+  findings.map(finding => Need { peak: finding.day.peak, power: finding.need })
 }
 
 data Search { limit: Percent, most: Kilowatts }
@@ -77,11 +102,18 @@ fn assess_with(shared: Table, units: [Unit], peaks: [Peak], search: Search) -> L
       and comes_from(finding.day, lineup(shared.supplies, units, peaks[at].date))
   }
 
+  claim every at, finding in result {
+    is_found(finding.need, lineup(shared.supplies, units, peaks[at].date), peaks[at], search)
+  }
+
   first = peaks.first() else return []
   wanted = left_unmet(span_of(peaks), search.most)
   var to_come = units.sum(unit => unit.supply.full_power)
   var combined = shared.narrowed(left_unmet(wanted, to_come)), changing = List<Unit>()
   for done, unit in units {
+    invariant to_come == capacity_of(changing) + capacity_of(units[done..])
+    invariant combined.serves.low == unmet(wanted.low, to_come)
+      and combined.serves.high == wanted.high
     invariant every peak in peaks {
       is_permutation(
         lineup(combined.supplies, changing, peak.date),
@@ -104,6 +136,7 @@ fn assess_with(shared: Table, units: [Unit], peaks: [Peak], search: Search) -> L
   }
 
   proof same_risks(combined.supplies, changing, shared.supplies, units, peaks)
+  proof same_needs(combined.supplies, changing, shared.supplies, units, peaks, search)
   if changing.is_empty() { return peaks.map(peak => look_up(combined, peak, search)) }
 
   half = peaks.size / 2
@@ -115,6 +148,17 @@ fn assess_with(shared: Table, units: [Unit], peaks: [Peak], search: Search) -> L
 }
 
 fn look_up(combined: Table, peak: Peak, search: Search) -> Finding {
+  proved require combined.serves.low <= unmet(peak.demand, search.most),
+    peak.demand <= combined.serves.high
+  claim result.day.peak == peak and comes_from(result.day, combined.supplies)
+  claim is_found(result.need, combined.supplies, peak, search)
+
+  proof meaning.less_can_be_met(
+    combined.supplies,
+    combined.serves.low,
+    unmet(peak.demand, search.most),
+    search.limit,
+  )
   risk = combined.risk(peak.demand)
   need = if is_within(risk.shortfall, combined.denominator, search.limit) {
     0
@@ -126,6 +170,8 @@ fn look_up(combined: Table, peak: Peak, search: Search) -> Finding {
 }
 
 fn span_of(peaks: [Peak]) -> Span {
+  claim every peak in peaks { result.low <= peak.demand <= result.high }
+
   var span = Span { low: Int.max_value(), high: 0 }
   for peak in peaks {
     span = Span { low: min(span.low, peak.demand), high: max(span.high, peak.demand) }

@@ -62,3 +62,49 @@ proof fn same_risks(
     meaning.order_is_ignored(one, other, :missing, peak.demand)
   }
 }
+
+spec fn capacity_of(units: [Unit]) -> Int { units.sum(unit => unit.supply.full_power) }
+
+// The need is the true one, if that's no more than the search looks for.
+spec fn is_found(need: Int, supplies: [Supply], peak: Peak, search: Search) -> Bool {
+  opaque
+  not can_meet(supplies, unmet(peak.demand, search.most), search.limit)
+    or is_need(need, supplies, peak.demand, search.limit)
+}
+
+proof fn same_needs(
+  added: [Supply],
+  waiting: [Unit],
+  shared: [Supply],
+  units: [Unit],
+  peaks: [Peak],
+  search: Search,
+) {
+  require every peak in peaks {
+    is_permutation(lineup(added, waiting, peak.date), lineup(shared, units, peak.date))
+  }
+
+  claim every peak in peaks {
+    every need: Kilowatts {
+      is_found(need, lineup(added, waiting, peak.date), peak, search)
+        == is_found(need, lineup(shared, units, peak.date), peak, search)
+    }
+  } by {
+    spec one = lineup(added, waiting, peak.date)
+    spec other = lineup(shared, units, peak.date)
+    meaning.limit_ignores_order(one, other, unmet(peak.demand, search.most), search.limit)
+    meaning.limit_ignores_order(one, other, peak.demand - need, search.limit)
+    meaning.limit_ignores_order(one, other, peak.demand - need + 1, search.limit)
+  }
+}
+
+proof fn idle_units_change_no_need(need: Int, units: [Unit], peak: Peak, search: Search) {
+  require is_found(need, all_as_scheduled(units, peak.date), peak, search)
+  require needs_at_most(search.most, units, peak, search.limit)
+  claim is_need(need, in_service(units, peak.date), peak.demand, search.limit)
+
+  meaning.no_demand_is_never_short(in_service(units, peak.date))
+  fleet.idle_units_meet_nothing(units, peak.date, unmet(peak.demand, search.most), search.limit)
+  fleet.idle_units_meet_nothing(units, peak.date, peak.demand - need, search.limit)
+  fleet.idle_units_meet_nothing(units, peak.date, peak.demand - need + 1, search.limit)
+}

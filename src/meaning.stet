@@ -1,5 +1,6 @@
 // What the figures mean, in the slowest and plainest terms: try each unit in each of its three
 // states. The claims of the other modules are stated against this, and none of it is built.
+import ./quantities { Percent, hundred_percent }
 import ./supply { Supply }
 
 // What's being averaged over the outcomes.
@@ -44,6 +45,19 @@ pub spec fn total_weight(supplies: [Supply]) -> Int {
 
 pub spec fn installed(supplies: [Supply]) -> Int { supplies.sum(supply => supply.full_power) }
 
+// The chance of falling short of `demand` is within the limit.
+pub spec fn can_meet(supplies: [Supply], demand: Int, limit: Percent) -> Bool {
+  over_outcomes(supplies, :shortfall, demand) * hundred_percent
+    <= limit.units * total_weight(supplies)
+}
+
+// Extra `power` that's certain brings the demand within the limit, and a kilowatt less doesn't.
+pub spec fn is_need(power: Int, supplies: [Supply], demand: Int, limit: Percent) -> Bool {
+  0 <= power <= demand
+    and can_meet(supplies, demand - power, limit)
+    and (power == 0 or not can_meet(supplies, demand - power + 1, limit))
+}
+
 pub proof fn chance_is_from_zero_to_one(supplies: [Supply], demand: Int) {
   claim 0 <= over_outcomes(supplies, :shortfall, demand) <= total_weight(supplies)
 }
@@ -64,6 +78,66 @@ pub proof fn too_little_is_certain_to_fall_short(supplies: [Supply], demand: Int
 pub proof fn more_demand_is_no_safer(supplies: [Supply], low: Int, high: Int) {
   require low <= high
   claim over_outcomes(supplies, :shortfall, low) <= over_outcomes(supplies, :shortfall, high)
+}
+
+pub proof fn no_demand_is_never_short(supplies: [Supply]) {
+  claim over_outcomes(supplies, :shortfall, 0) == 0
+}
+
+pub proof fn less_can_be_met(supplies: [Supply], low: Int, high: Int, limit: Percent) {
+  claim if low <= high and can_meet(supplies, high, limit) { can_meet(supplies, low, limit) }
+
+  if low <= high { more_demand_is_no_safer(supplies, low, high) }
+}
+
+pub proof fn no_riskier_can_meet(
+  a: [Supply],
+  a_demand: Int,
+  b: [Supply],
+  b_demand: Int,
+  limit: Percent,
+) {
+  require over_outcomes(a, :shortfall, a_demand) * total_weight(b)
+    <= over_outcomes(b, :shortfall, b_demand) * total_weight(a)
+  claim if can_meet(b, b_demand, limit) { can_meet(a, a_demand, limit) }
+
+  fractions_are_ordered(
+    over_outcomes(a, :shortfall, a_demand),
+    total_weight(a),
+    over_outcomes(b, :shortfall, b_demand),
+    total_weight(b),
+    limit.units,
+  )
+}
+
+proof fn fractions_are_ordered(a: Int, a_whole: Int, b: Int, b_whole: Int, limit: Int) {
+  require a_whole > 0, b_whole > 0, a * b_whole <= b * a_whole
+  claim if b * hundred_percent <= limit * b_whole { a * hundred_percent <= limit * a_whole }
+}
+
+// One more unit never lowers the demand that can be met, and raises it by no more than its
+// capacity.
+pub proof fn worth_of_a_unit(others: [Supply], last: Supply, demand: Int, limit: Percent) {
+  require demand >= 0
+
+  spec rest = unmet(demand, last.full_power)
+  claim if can_meet(others, demand, limit) { can_meet(others + [last], demand, limit) }
+  claim if can_meet(others + [last], demand, limit) { can_meet(others, rest, limit) }
+
+  between_full_and_out(others, last, demand)
+  no_riskier_can_meet(others + [last], demand, others, demand, limit)
+  no_riskier_can_meet(others, rest, others + [last], demand, limit)
+}
+
+proof fn between_full_and_out(others: [Supply], last: Supply, demand: Int) {
+  require demand >= 0
+  claim total_weight(others + [last]) == last.odds.scale * total_weight(others)
+  claim last.odds.scale * over_outcomes(others, :shortfall, unmet(demand, last.full_power))
+    <= over_outcomes(others + [last], :shortfall, demand)
+    <= last.odds.scale * over_outcomes(others, :shortfall, demand)
+
+  more_demand_is_no_safer(others, unmet(demand, last.full_power), unmet(demand, last.partial_power))
+  more_demand_is_no_safer(others, unmet(demand, last.partial_power), demand)
 }
 
 // Taking a unit away never looks safer.
@@ -101,6 +175,20 @@ pub proof fn order_is_ignored(a: [Supply], b: [Supply], measure: Measure, demand
   order_is_ignored(others, b.without(at), measure, unmet(demand, last.full_power))
   order_is_ignored(others, b.without(at), measure, unmet(demand, last.partial_power))
   order_is_ignored(others, b.without(at), measure, unmet(demand, 0))
+}
+
+pub proof fn limit_ignores_order(a: [Supply], b: [Supply], demand: Int, limit: Percent) {
+  require is_permutation(a, b)
+  claim can_meet(a, demand, limit) == can_meet(b, demand, limit)
+
+  order_is_ignored(a, b, :shortfall, demand)
+  order_is_ignored(a, b, :certainty, 0)
+  total_is_certainty(a)
+  total_is_certainty(b)
+}
+
+proof fn total_is_certainty(supplies: [Supply]) {
+  claim total_weight(supplies) == over_outcomes(supplies, :certainty, 0)
 }
 
 proof fn any_can_be_last(supplies: [Supply], at: Int, measure: Measure, demand: Int) {

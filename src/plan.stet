@@ -2,7 +2,7 @@
 // report lays it out.
 import ./capacity { is_within }
 import ./fleet { Period, Unit }
-import ./forecast { Day, Need, Outlook, Peak }
+import ./forecast { Day, Need, Outlook, Peak, are_needs }
 import ./quantities { Percent }
 import ./refusal { Refusal }
 import ./schedule { Entry, Schedule, Turn }
@@ -34,16 +34,26 @@ fn answers_for(finished: Schedule) -> List<Answer> {
     List<Need>()
   }
 
-  finished.turns.map(turn => Answer {
-    name: finished.units[turn.entry.at].name,
-    outcome: outcome_of(turn, finished, needs),
-  })
+  var answers = List<Answer>()
+  for turn in finished.turns {
+    answers.push(Answer {
+      name: finished.units[turn.entry.at].name,
+      outcome: outcome_of(turn, finished, needs),
+    })
+  }
+
+  answers
 }
 
 fn outcome_of(turn: Turn, finished: Schedule, needs: [Need]) -> Outcome {
+  proved require if turn.approved is none {
+    are_needs(needs, finished.units, finished.peaks, finished.limit)
+  }
+
   if turn.approved is some(period) { return :approved(period) }
   asked = turn.entry.request(finished.limit)
-  shown = refusal.explain(finished.units, turn.entry.at, needs, asked) else return :no_free_window
+  shown = refusal.explain(finished.units, turn.entry.at, finished.peaks, needs, asked)
+    else return :no_free_window
   :refused(shown)
 }
 

@@ -15,7 +15,7 @@ fn ask_for_gas(demands: [Int?], days: Count, limit: Percent, outages: Str = "") 
   }
 
   asked = Request { length: :days(days), allowed: calendar, limit }
-  shown = try explain(units, 0, forecast.needs(units, peaks, limit), asked)
+  shown = try explain(units, 0, peaks, forecast.needs(units, peaks, limit), asked)
   (shown.window.period.first.day_number() - date_of(0).day_number(), shown.need)
 }
 

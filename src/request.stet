@@ -50,14 +50,18 @@ pub spec fn is_safe(
   peaks: [Peak],
   limit: Percent,
 ) -> Bool {
-  (every date: Date {
-    if covers(period, date) {
-      has_forecast(peaks, date) and not is_under_maintenance(unit, date)
-    }
-  })
+  is_free_window(period, unit, peaks)
     and (every peak in peaks {
       if covers(period, peak.date) { meets_limit(others, peak, limit) }
     })
+}
+
+pub spec fn is_free_window(period: Period, unit: Unit, peaks: [Peak]) -> Bool {
+  every date: Date {
+    if covers(period, date) {
+      has_forecast(peaks, date) and not is_under_maintenance(unit, date)
+    }
+  }
 }
 
 pub spec fn has_forecast(peaks: [Peak], date: Date) -> Bool {
@@ -158,6 +162,13 @@ pub fn decide(units: [Unit], at: Int, peaks: [Peak], request: Request) -> Decisi
     }
   }
 
+  // Every free window is listed, whether it's safe or not.
+  claim every period: Period {
+    if fits(period, request) and is_free_window(period, units[at], peaks) {
+      any window in result.windows { window.period == period }
+    }
+  }
+
   // A dispatcher may take any window that's listed as permitted, so every verdict has to be right.
   claim every window in result.windows {
     fits(window.period, request)
@@ -196,11 +207,9 @@ pub fn decide(units: [Unit], at: Int, peaks: [Peak], request: Request) -> Decisi
     judged_rightly(window, unit, others, peaks, request, outlook)
   }
 
-  // A safe window has a forecast at both ends, so it's among those that were judged.
+  // A free window has a forecast at both ends, so it's among those that were judged.
   prove every period: Period {
-    if fits(period, request) and is_safe(period, unit, others, peaks, request.limit) {
-      periods.has(period)
-    }
+    if fits(period, request) and is_free_window(period, unit, peaks) { periods.has(period) }
   }
 
   approved = least_risky(windows, window => window.verdict is :permitted)

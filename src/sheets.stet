@@ -3,7 +3,7 @@ part sheets_proofs
 
 import big { Integer }
 import time { Date, epoch_day }
-import ./capacity { Row, Table, is_tidy, over_rows }
+import ./capacity { Table, any_demand, is_tidy, over_rows }
 import ./figures { Precision, chance_text, shows }
 import ./fleet { Period, Unit, all_as_scheduled, covers, in_service, is_under_maintenance }
 import ./meaning { exactly, over_outcomes, total_weight }
@@ -78,6 +78,7 @@ fn sheet_for(units: [Unit], period: Period, precision: Precision) -> Sheet {
 
 // Returns the levels, and the total of their chances.
 fn levels_of(combined: Table, precision: Precision) -> (List<Level>, Text) {
+  proved require combined.serves == any_demand
   claim lists(result.0, combined.supplies) and shows(result.1, 100, 1)
 
   var levels = List<Level>(), total = Integer.from_int(0)

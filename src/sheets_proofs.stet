@@ -1,20 +1,8 @@
 // Why a table's rows, and their running total, are the true chances on each day of a stretch.
 part of sheets
 
-// A demand that falls between two rows is missed by all the rows before it, and by no others.
-proof fn short_rows_come_first(rows: [Row], count: Int, demand: Int) {
-  require 0 <= count <= rows.size
-  require every at, row in rows { (row.power < demand) == (at < count) }
-  decreases rows.size
-  claim over_rows(rows, :shortfall, demand) == rows[..count].sum(row => row.weight.value())
-
-  if rows.size > 0 {
-    short_rows_come_first(rows[..rows.size - 1], min(count, rows.size - 1), demand)
-  }
-}
-
 proof fn row_is_exact(combined: Table, at: Int) {
-  require 0 <= at < combined.rows.size
+  require combined.serves == any_demand, 0 <= at < combined.rows.size
   claim over_outcomes(combined.supplies, :shortfall, combined.rows[at].power)
     == combined.rows[..at].sum(row => row.weight.value())
   claim if combined.rows[at].power < Int.max_value() {
@@ -22,12 +10,12 @@ proof fn row_is_exact(combined: Table, at: Int) {
   }
 
   rows = combined.rows
-  short_rows_come_first(rows, at, rows[at].power)
-  short_rows_come_first(rows, at + 1, rows[at].power + 1)
+  capacity.short_rows_come_first(rows, at, rows[at].power)
+  capacity.short_rows_come_first(rows, at + 1, rows[at].power + 1)
 }
 
 proof fn rows_are_the_possible_amounts(combined: Table, power: Int) {
-  require 0 <= power < Int.max_value()
+  require combined.serves == any_demand, 0 <= power < Int.max_value()
   claim (any row in combined.rows { row.power == power })
     == (exactly(combined.supplies, power) != 0)
 

@@ -1,0 +1,62 @@
+// Why a window needs what its neediest day does.
+part of refusal
+
+spec fn suffices(power: Int, period: Period, needs: [Need]) -> Bool {
+  every need in needs {
+    if covers(period, need.peak.date) { need.power <= power }
+  }
+}
+
+proof fn peaks_of_needs_in(needs: [Need], period: Period) {
+  claim needs.filter(need => covers(period, need.peak.date)).map(need => need.peak)
+    == needs.map(need => need.peak).filter(peak => covers(period, peak.date))
+}
+
+proof fn needs_say_what_is_enough(
+  power: Int,
+  period: Period,
+  needs: [Need],
+  units: [Unit],
+  peaks: [Peak],
+  asked: Request,
+) {
+  require fits(period, asked)
+  require are_needs(
+    needs,
+    units,
+    peaks.filter(peak => covers(asked.allowed, peak.date)),
+    asked.limit,
+  )
+  claim if power >= 0 {
+    is_enough(power, period, units, peaks, asked.limit) == suffices(power, period, needs)
+  }
+
+  if power < 0 { return }
+  prove every need in needs { peaks.has(need.peak) }
+  prove every peak in peaks {
+    if covers(period, peak.date) {
+      any need in needs { need.peak == peak }
+    }
+  }
+
+  prove every need in needs {
+    can_meet(in_service(units, need.peak.date), unmet(need.peak.demand, power), asked.limit)
+      == (need.power <= power)
+  } by {
+    need_is_least(
+      need.power,
+      power,
+      in_service(units, need.peak.date),
+      need.peak.demand,
+      asked.limit,
+    )
+  }
+}
+
+proof fn need_is_least(need: Int, power: Int, supplies: [Supply], demand: Int, limit: Percent) {
+  require power >= 0, is_need(need, supplies, demand, limit)
+  claim can_meet(supplies, unmet(demand, power), limit) == (need <= power)
+
+  meaning.less_can_be_met(supplies, unmet(demand, power), demand - need, limit)
+  meaning.less_can_be_met(supplies, demand - need + 1, unmet(demand, power), limit)
+}
