@@ -129,7 +129,7 @@ pub proof fn worth_of_a_unit(others: [Supply], last: Supply, demand: Int, limit:
   no_riskier_can_meet(others, rest, others + [last], demand, limit)
 }
 
-proof fn between_full_and_out(others: [Supply], last: Supply, demand: Int) {
+pub proof fn between_full_and_out(others: [Supply], last: Supply, demand: Int) {
   require demand >= 0
   claim total_weight(others + [last]) == last.odds.scale * total_weight(others)
   claim last.odds.scale * over_outcomes(others, :shortfall, unmet(demand, last.full_power))

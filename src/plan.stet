@@ -2,10 +2,11 @@
 // report lays it out.
 import ./capacity { is_within }
 import ./fleet { Period, Unit }
-import ./forecast { Day, Need, Outlook, Peak, are_needs }
+import ./forecast { Day, Need, Outlook, Peak, are_needs, is_true }
 import ./quantities { Percent }
-import ./refusal { Refusal }
-import ./schedule { Entry, Schedule, Turn }
+import ./refusal { Refusal, is_cheapest }
+import ./request { fits, is_free_window, meets_limit }
+import ./schedule { Entry, Schedule, Turn, stands }
 
 pub type Outcome = approved(Period) | refused(Refusal) | no_free_window
 
@@ -13,20 +14,58 @@ pub type Outcome = approved(Period) | refused(Refusal) | no_free_window
 pub data Answer { name: Text, outcome: Outcome }
 
 // `before` is without the approved outages, and `after` is with them.
-pub data Plan { limit: Percent, answers: List<Answer>, before: Outlook, after: Outlook }
+pub data Plan { finished: Schedule, answers: List<Answer>, before: Outlook, after: Outlook }
 
-pub fn make(units: [Unit], peaks: [Peak], entries: [Entry], limit: Percent) -> Plan {
-  var finished = Schedule(units, peaks, limit)
-  for entry in entries { finished.add(entry) }
-  Plan {
-    limit,
-    answers: answers_for(finished),
-    before: forecast.assess(units, peaks),
-    after: forecast.assess(finished.units, peaks),
+// The answer is for this turn's unit, and is true of the finished plan. A refusal always needs some
+// power.
+pub spec fn is_right(answer: Answer, turn: Turn, finished: Schedule) -> Bool {
+  (at, asked) = (turn.entry.at, turn.entry.request(finished.limit))
+  unit = finished.units.get(at) else return false
+  answer.name == unit.name and match answer.outcome {
+    :approved(period) => turn.approved == period
+    :refused(shown) => turn.approved is none
+      and shown.need > 0
+      and is_cheapest(shown, unit, finished.units.without(at), finished.peaks, asked)
+    :no_free_window => turn.approved is none and every period: Period {
+      not (fits(period, asked) and is_free_window(period, unit, finished.peaks))
+    }
   }
 }
 
+pub spec fn is_outlook_of(outlook: Outlook, units: [Unit], peaks: [Peak]) -> Bool {
+  outlook.days.map(day => day.peak) == peaks
+    and every day in outlook.days { is_true(day, outlook.denominator.value(), units) }
+}
+
+pub fn make(units: [Unit], peaks: [Peak], entries: [Entry], limit: Percent) -> Plan {
+  claim result.finished.given == units
+    and result.finished.peaks == peaks
+    and result.finished.limit == limit
+  claim result.finished.turns.map(turn => turn.entry) == entries
+  claim result.answers.size == entries.size and every i, answer in result.answers {
+    is_right(answer, result.finished.turns[i], result.finished)
+  }
+
+  claim is_outlook_of(result.before, units, peaks)
+    and is_outlook_of(result.after, result.finished.units, peaks)
+
+  var finished = Schedule(units, peaks, limit)
+  for done, entry in entries {
+    invariant finished.given == units and finished.peaks == peaks and finished.limit == limit
+    invariant finished.turns.map(turn => turn.entry) == entries[..done]
+
+    finished.add(entry)
+  }
+
+  answers = answers_for(finished)
+  (before, after) = (forecast.assess(units, peaks), forecast.assess(finished.units, peaks))
+  Plan { finished, answers, before, after }
+}
+
 fn answers_for(finished: Schedule) -> List<Answer> {
+  claim result.size == finished.turns.size
+  claim every i, answer in result { is_right(answer, finished.turns[i], finished) }
+
   // These take the widest tables, and only a refusal uses them.
   needs = if finished.turns.any(turn => turn.approved is none) {
     forecast.needs(finished.units, finished.peaks, finished.limit)
@@ -35,28 +74,30 @@ fn answers_for(finished: Schedule) -> List<Answer> {
   }
 
   var answers = List<Answer>()
-  for turn in finished.turns {
-    answers.push(Answer {
-      name: finished.units[turn.entry.at].name,
-      outcome: outcome_of(turn, finished, needs),
-    })
-  }
-
+  for turn in finished.turns { answers.push(answer_to(turn, finished, needs)) }
   answers
 }
 
-fn outcome_of(turn: Turn, finished: Schedule, needs: [Need]) -> Outcome {
+fn answer_to(turn: Turn, finished: Schedule, needs: [Need]) -> Answer {
+  proved require stands(turn, finished.units, finished.peaks, finished.limit)
   proved require if turn.approved is none {
     are_needs(needs, finished.units, finished.peaks, finished.limit)
   }
 
-  if turn.approved is some(period) { return :approved(period) }
-  asked = turn.entry.request(finished.limit)
-  shown = refusal.explain(finished.units, turn.entry.at, finished.peaks, needs, asked)
-    else return :no_free_window
-  :refused(shown)
+  claim is_right(result, turn, finished)
+
+  (at, asked) = (turn.entry.at, turn.entry.request(finished.limit))
+  outcome: Outcome = if turn.approved is some(period) {
+    :approved(period)
+  } else if refusal.explain(finished.units, at, finished.peaks, needs, asked) is some(shown) {
+    :refused(shown)
+  } else {
+    :no_free_window
+  }
+
+  Answer { name: finished.units[at].name, outcome }
 }
 
 pub fn Plan.days_over_limit(self) -> List<Day> {
-  @after.days.filter(day => not is_within(day.risk.shortfall, @after.denominator, @limit))
+  @after.days.filter(day => not is_within(day.risk.shortfall, @after.denominator, @finished.limit))
 }

@@ -4,7 +4,7 @@ import printf
 import time { Date }
 import unicode
 import ./figures { Precision, chance_text, expected_days_text, expected_power_text, shows }
-import ./fleet { Period, Unit, names_out_on }
+import ./fleet { Period, Unit, covers, names_out_on }
 import ./forecast { Day, Outlook }
 import ./plan { Answer, Plan }
 import ./quantities { megawatts_text, percent_text }
@@ -107,7 +107,7 @@ pub fn season(made: Plan, precision: Precision) -> Text {
 
   requests = made.answers.size.with_noun("request", "requests")
   var sections: List<Text> = [
-    "Plan: {requests}, with a risk limit of {percent_text(made.limit)} a day\n",
+    "Plan: {requests}, with a risk limit of {percent_text(made.finished.limit)} a day\n",
     unicode.format_table(lines, [:left, :left, figure_side(precision)]),
   ]
 
@@ -124,6 +124,17 @@ pub fn season(made: Plan, precision: Precision) -> Text {
 }
 
 fn answer_cells(row: Answer, after: Outlook, precision: Precision) -> List<Text> {
+  claim result.size == 4 and match row.outcome {
+    :approved(period) => shows(
+      result[2],
+      100 * highest_shortfall(after.days.filter(day => covers(period, day.peak.date))),
+      after.denominator.value(),
+    )
+    :refused(shown) =>
+      shows(result[2], 100 * highest_shortfall(shown.window.days), shown.denominator.value())
+    :no_free_window => result[2] == "-"
+  }
+
   name = printf.replace_control_chars(row.name)
   match row.outcome {
     :approved(period) => {

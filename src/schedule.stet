@@ -1,36 +1,122 @@
 // Gives each of a season's requests its turn, in order of priority.
-import ./fleet { Period, Unit }
+part schedule_proofs
+
+import time { Date }
+import ./fleet {
+  Period, Unit, all_as_scheduled, as_scheduled, covers, in_service, is_under_maintenance,
+}
 import ./forecast { Peak }
+import ./meaning { over_outcomes, total_weight, unmet }
 import ./quantities { Percent }
-import ./request { Count, Request }
+import ./request { Count, Request, fits, has_forecast, is_safe, meets_limit }
 
 // One row of requests.csv. `at` is its unit's position in the fleet.
 pub data Entry { at: Size, days: Count, allowed: Period }
 
 pub fn Entry.request(self, limit: Percent) -> Request {
+  claim result.length == :days(@days) and result.allowed == @allowed and result.limit == limit
+
   Request { length: :days(@days), allowed: @allowed, limit }
 }
 
 // `approved` is none if the request was refused.
 pub data Turn { entry: Entry, approved: Period? }
 
-// `units` has the windows that have been approved so far among its outages.
+// `given` is the fleet as it was read, and `units` also has the approved windows as outages.
 pub type Schedule {
+  pub readonly given: List<Unit>,
   pub readonly units: List<Unit>,
   pub readonly peaks: List<Peak>,
   pub readonly limit: Percent,
   pub readonly turns: List<Turn>,
 }
+  claim is_same_fleet(@units, @given) and every turn in @turns { turn.entry.at < @units.size }
+  // A unit is out for just its given outages and its approved windows.
+  claim every at, unit in @units {
+    every date: Date {
+      is_under_maintenance(unit, date) == is_taken_out(at, date, @given, @turns)
+    }
+  }
+  // An approved window overlaps no other outage of its unit.
+  claim every done, turn in @turns {
+    every date: Date {
+      if takes_out(turn, turn.entry.at, date) {
+        not is_taken_out(turn.entry.at, date, @given, @turns[..done])
+      }
+    }
+  }
+  // Every verdict still stands, with all the later approvals in place.
+  claim every turn in @turns { stands(turn, @units, @peaks, @limit) }
+
+pub spec fn is_same_fleet(units: [Unit], others: [Unit]) -> Bool {
+  units.size == others.size and every at, unit in units {
+    unit.name == others[at].name and unit.supply == others[at].supply
+  }
+}
+
+pub spec fn takes_out(turn: Turn, at: Int, date: Date) -> Bool {
+  turn.entry.at == at and turn.approved is some(period) and covers(period, date)
+}
+
+pub spec fn is_taken_out(at: Int, date: Date, given: [Unit], turns: [Turn]) -> Bool {
+  (given.get(at) is some(unit) and is_under_maintenance(unit, date))
+    or any turn in turns { takes_out(turn, at, date) }
+}
+
+// An approved window is as it was asked for, and each of its days has a forecast and is within the
+// limit. A refused request has no safe window.
+pub spec fn stands(turn: Turn, units: [Unit], peaks: [Peak], limit: Percent) -> Bool {
+  opaque
+  (at, asked) = (turn.entry.at, turn.entry.request(limit))
+  period = turn.approved
+    else return at < units.size and every other: Period {
+      not (fits(other, asked) and is_safe(other, units[at], units.without(at), peaks, limit))
+    }
+
+  fits(period, asked)
+    and (every date: Date {
+      if covers(period, date) { has_forecast(peaks, date) }
+    })
+    and (every peak in peaks {
+      if covers(period, peak.date) { meets_limit(units, peak, limit) }
+    })
+}
 
 pub fn Schedule.new(units: [Unit], peaks: [Peak], limit: Percent) -> Schedule {
-  Schedule { units, peaks, limit, turns: [] }
+  Schedule { given: units, units, peaks, limit, turns: [] }
 }
 
 pub fn Schedule.add(edit self, entry: Entry) {
   require entry.at < @units.size
 
+  // No earlier turn changes, and this one gets what the request command would approve.
+  claim @turns
+    == old @turns + [
+      Turn {
+        entry,
+        approved: request.decide(
+          old @units,
+          entry.at,
+          @peaks,
+          entry.request(@limit),
+        ).approved?.period,
+      },
+    ]
+  claim @given == old @given and @peaks == old @peaks and @limit == old @limit
+
   decision = request.decide(@units, entry.at, @peaks, entry.request(@limit))
   approved = decision.approved?.period
-  if approved is some(period) { @units[entry.at].outages.push(period) }
-  @turns.push(Turn { entry, approved })
+  turn = Turn { entry, approved }
+  if approved is some(period) {
+    spec before = @units
+    @units[entry.at].outages.push(period)
+    prove has_new_outage(@units, before, entry.at, period)
+    proof approval_stands(turn, @units, before, period, @peaks, @limit)
+    prove every earlier in @turns { stands(earlier, @units, @peaks, @limit) } by {
+      earlier_turn_stands(earlier, @units, before, entry.at, period, @peaks, @limit)
+    }
+  }
+
+  prove stands(turn, @units, @peaks, @limit)
+  @turns.push(turn)
 }
