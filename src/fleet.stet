@@ -133,7 +133,6 @@ pub proof fn idle_units_meet_nothing(units: [Unit], date: Date, demand: Int, lim
 
   maintenance_contributes_nothing(units, date, :shortfall, demand)
   meaning.no_riskier_can_meet(whole, demand, running, demand, limit)
-  meaning.no_riskier_can_meet(running, demand, whole, demand, limit)
 }
 
 // Taking a unit out never raises the demand that can be met, and lowers it by no more than its
@@ -170,10 +169,7 @@ pub proof fn in_service_without(units: [Unit], at: Int, date: Date) {
   }
 
   earlier = units[..units.size - 1]
-  if at < earlier.size {
-    prove units.without(at) == earlier.without(at) + [units[units.size - 1]]
-    in_service_without(earlier, at, date)
-  }
+  if at < earlier.size { in_service_without(earlier, at, date) }
 }
 
 spec fn idle_weight(units: [Unit], date: Date) -> Int {

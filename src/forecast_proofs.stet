@@ -93,8 +93,6 @@ proof fn same_needs(
     spec one = lineup(added, waiting, peak.date)
     spec other = lineup(shared, units, peak.date)
     meaning.limit_ignores_order(one, other, unmet(peak.demand, search.most), search.limit)
-    meaning.limit_ignores_order(one, other, peak.demand - need, search.limit)
-    meaning.limit_ignores_order(one, other, peak.demand - need + 1, search.limit)
   }
 }
 
@@ -105,6 +103,4 @@ proof fn idle_units_change_no_need(need: Int, units: [Unit], peak: Peak, search:
 
   meaning.no_demand_is_never_short(in_service(units, peak.date))
   fleet.idle_units_meet_nothing(units, peak.date, unmet(peak.demand, search.most), search.limit)
-  fleet.idle_units_meet_nothing(units, peak.date, peak.demand - need, search.limit)
-  fleet.idle_units_meet_nothing(units, peak.date, peak.demand - need + 1, search.limit)
 }

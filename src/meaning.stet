@@ -125,6 +125,8 @@ pub proof fn worth_of_a_unit(others: [Supply], last: Supply, demand: Int, limit:
   claim if can_meet(others + [last], demand, limit) { can_meet(others, rest, limit) }
 
   between_full_and_out(others, last, demand)
+
+  // Each of those two bounds gives one of the claims.
   no_riskier_can_meet(others + [last], demand, others, demand, limit)
   no_riskier_can_meet(others, rest, others + [last], demand, limit)
 }
@@ -181,6 +183,7 @@ pub proof fn limit_ignores_order(a: [Supply], b: [Supply], demand: Int, limit: P
   require is_permutation(a, b)
   claim can_meet(a, demand, limit) == can_meet(b, demand, limit)
 
+  // The chance has the same numerator in any order, and the same denominator.
   order_is_ignored(a, b, :shortfall, demand)
   order_is_ignored(a, b, :certainty, 0)
   total_is_certainty(a)

@@ -50,12 +50,7 @@ pub fn make(units: [Unit], peaks: [Peak], entries: [Entry], limit: Percent) -> P
     and is_outlook_of(result.after, result.finished.units, peaks)
 
   var finished = Schedule(units, peaks, limit)
-  for done, entry in entries {
-    invariant finished.given == units and finished.peaks == peaks and finished.limit == limit
-    invariant finished.turns.map(turn => turn.entry) == entries[..done]
-
-    finished.add(entry)
-  }
+  for entry in entries { finished.add(entry) }
 
   answers = answers_for(finished)
   (before, after) = (forecast.assess(units, peaks), forecast.assess(finished.units, peaks))

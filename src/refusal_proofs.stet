@@ -32,12 +32,6 @@ proof fn needs_say_what_is_enough(
   }
 
   if power < 0 { return }
-  prove every need in needs { peaks.has(need.peak) }
-  prove every peak in peaks {
-    if covers(period, peak.date) {
-      any need in needs { need.peak == peak }
-    }
-  }
 
   prove every need in needs {
     can_meet(in_service(units, need.peak.date), unmet(need.peak.demand, power), asked.limit)
@@ -58,5 +52,7 @@ proof fn need_is_least(need: Int, power: Int, supplies: [Supply], demand: Int, l
   claim can_meet(supplies, unmet(demand, power), limit) == (need <= power)
 
   meaning.less_can_be_met(supplies, unmet(demand, power), demand - need, limit)
+
+  // If a kilowatt less isn't enough, nor is any smaller amount.
   meaning.less_can_be_met(supplies, demand - need + 1, unmet(demand, power), limit)
 }

@@ -110,7 +110,6 @@ pub fn Schedule.add(edit self, entry: Entry) {
   if approved is some(period) {
     spec before = @units
     @units[entry.at].outages.push(period)
-    prove has_new_outage(@units, before, entry.at, period)
     proof approval_stands(turn, @units, before, period, @peaks, @limit)
     prove every earlier in @turns { stands(earlier, @units, @peaks, @limit) } by {
       earlier_turn_stands(earlier, @units, before, entry.at, period, @peaks, @limit)
