@@ -1,6 +1,6 @@
 # Chance of a Generation Shortfall
 
-`shortfall` builds an exact table of available generating capacity, prints each day's chance of a shortfall and its expected missing power, and finds the least risky week to take a unit out for maintenance.
+`shortfall` builds an exact table of available generating capacity, prints each day's chance of a shortfall and its expected missing power, and finds the least risky window to take a unit out for maintenance, for one request or a season's.
 
 ## Running it
 
@@ -44,14 +44,48 @@ A window runs from a Monday to a Sunday, unless it's asked for in days. It's per
 
 It exits with 0, or with 1 if a request is refused, 2 for a mistake in the files or the command line, and 3 if output was lost. A closed pipe, as after `| head`, ends it quietly with 141. Running out of memory ends it with 102, unless the system kills it first.
 
+## Planning a season
+List the requests in requests.csv, in order of priority:
+
+    unit,days,earliest_day,latest_day
+    Surajgarh 3,10,,
+    Nadipur 1,5,2027-07-12,
+    Neelgiri Hydro 1,3,,2027-07-25
+    Sagar Gas,4,2027-07-26,2027-08-01
+
+`out/shortfall plan example --limit 4%` then prints:
+
+    Plan: 4 requests, with a risk limit of 4% a day
+
+    Unit              Window                     Worst day  Verdict
+    Surajgarh 3       2027-07-18 to 2027-07-27   1.917821%  approved
+    Nadipur 1         2027-07-12 to 2027-07-16  25.379064%  refused: needs 286.5 MW more
+    Neelgiri Hydro 1  2027-07-15 to 2027-07-17   1.833738%  approved
+    Sagar Gas         -                                  -  refused: no free window in the forecast
+
+    Already over the limit:
+    Date        Peak MW  Shortfall chance  Expected missing MW
+    2027-07-07     1450         7.683544%                5.756
+
+    Expected days of shortfall: 0.35658655 before, 0.52547608 after, of 28
+
+Each row gets the window that `request --days` would approve if all earlier approvals were planned outages. An approval never moves, and a refused request takes nothing out. So **another order of rows may fit more requests.** Nothing is saved, and it exits with 1 if any request is refused.
+
+Every line describes the finished plan, with all the approved outages in place, even later ones.
+- A refused request is shown as if it alone were added. Its free windows are those within its dates where every day has a forecast and the unit isn't already out. A window needs the least extra power, certain and the same on each day, that would bring all its days within the limit, exact to the kilowatt.
+- The free window that needs least is shown, and a tie goes to the least risky. That ranking and "Worst day" have the unit out, and no extra power.
+- "Already over the limit" lists every forecast day that's over it, if there are any. No approved window includes one.
+- The last line has the total that `days` prints, without and with the approved outages.
+
 ## The files
-The folder holds three CSV files, as in [example/](example), whose stations are made up.
+The folder holds these CSV files, as in [example/](example), whose stations are made up.
 
 | File | Columns | |
 |-|-|-|
 | units.csv | `unit`, `capacity_mw`, `partial_mw`, `full_percent`, `partial_percent`, `out_percent` | `partial_mw` is what the unit gives when it runs partly. The three chances have to total exactly 100. |
 | outages.csv | `unit`, `first_day`, `last_day` | Both days are included. With no outages, leave just the header. |
 | peaks.csv | `date`, `peak_mw` | One row for each day. |
+| requests.csv | `unit`, `days`, `earliest_day`, `latest_day` | Only `plan` reads it. The dates work like `--from` and `--until`, and either may be blank. It may repeat a unit, or have no rows. |
 
 Dates are written as 2027-07-05. Megawatts may have 3 decimal places, and percentages 16.
 
@@ -59,13 +93,15 @@ Dates are written as 2027-07-05. Megawatts may have 3 decimal places, and percen
 - the left one is one or two digits, and nothing else, and
 - the right one begins with three digits, and no fourth digit comes straight after them.
 
-Digits are 0 to 9. Spaces and quotes around a cell make no difference, and a column with a blank heading is an unused one. So `1,410`, `14,250.5` and `1,410 MW` are refused, and `days` and `request` print just this, on standard error, and exit with 2:
+Digits are 0 to 9. Spaces and quotes around a cell make no difference, and a column with a blank heading is an unused one. So `1,410`, `14,250.5` and `1,410 MW` are refused, and `days`, `request` and `plan` print just this, on standard error, and exit with 2:
 
     shortfall: peaks.csv: line 2: peak_mw may be split at a comma; remove the comma, or move the unused column away from peak_mw
 
 The rule doesn't catch `950,700`, `85,60`, `12,1000`, `12.0,410` or a lakh written as `1,00,000`. If such a row has as many cells as the header, its peak is whichever part is under `peak_mw`. Nor does it apply to units.csv, where a unit's number often stands beside its capacity, so a capacity typed as `1,200` beside an unused column may be read as 1 or 200.
 
-A table has a row for each total that could be available, so finer megawatts cost more. On four cores, a year for 200 units and 37 GW takes about 8 seconds and 450 MB in whole megawatts. In tenths it takes about 70 seconds and 4.5 GB, and each further decimal place may cost ten times as much again. A few units are enough to do that: with just four of the 200 ending in .75, .3, .125 and .06, it takes about 100 seconds and 5.5 GB. Rounding `capacity_mw` and `partial_mw` down to whole megawatts avoids the cost, and can only overstate a risk.
+A table has a row for each total that could be available, so finer megawatts cost more. On four cores, `days` or `request` for a year, 200 units and 35 GW takes about a second and 80 MB in whole megawatts. In tenths it takes about 11 seconds and 600 MB, and each further decimal place may cost ten times as much again. A few units are enough to do that: with just four of the 200 ending in .75, .3, .125 and .06, it takes about 12 seconds and 750 MB. `capacity`, and a plan that has a refusal, need wider tables and cost more. Rounding `capacity_mw` and `partial_mw` down to whole megawatts avoids the cost, and can only overstate a risk.
+
+A plan of 35 requests for 70 units, each free to fall anywhere in a year, takes about 7 seconds for 13 GW and 16 seconds for 30 GW, in whole megawatts. It takes twice as long if most are refused.
 
 ## What's proved
 These hold for any units, outages and peaks, once they've been read, and whatever order the peaks are in. src/meaning.stet defines the true figures, by trying each unit in each of its states.
@@ -79,11 +115,18 @@ These hold for any units, outages and peaks, once they've been read, and whateve
 - A higher peak, or one unit fewer, never gives a lower shortfall chance.
 
 **A request**
-- Every window that's judged has the length that was asked for, begins on a Monday, and lies within `--from` and `--until`.
+- Every window that's judged has the length that was asked for, and lies within `--from` and `--until`. One that's asked for in weeks begins on a Monday.
 - A window is permitted exactly when each of its days has a forecast, is free of the unit's planned outages, and is within the limit with the unit out. No such window is left out.
 - Any other window's verdict gives a true reason, and the first day that it applies to.
 - If any window is permitted then one of them is approved. No other has fewer expected days short, or as few with less expected missing power, or ties on both and is earlier.
 - Unless the limit is 100%, no window is permitted in which a peak is above the capacity that's left in service.
+
+**A plan**
+- The requests take their turns in order. Each gets just what a request in days would with the earlier approvals in place, so it's refused only if no window is permitted. A turn changes no earlier one.
+- In the finished plan, a unit is out for just its planned outages and its approved windows.
+- With the whole plan in place, every day of every approved window has a forecast and is within the limit. Each window has its requested length, lies within its dates, and overlaps no other outage of its unit.
+- A refusal shows a free window, unless there's none. The power that it names is more than zero, and is enough for that window. A kilowatt less is enough for none of its free windows, and none that needs as little ranks above it.
+- "Worst day" is the highest of the window's true chances in the finished plan, with the unit out.
 
 **A week's tables**
 - The parts of a week follow each other from Monday to Sunday, and a new one begins only where the units under maintenance change.
@@ -98,7 +141,7 @@ Apart from the rule on commas, the proofs begin with the values that were read, 
 
 - Reading the files and the command line, which names count as the same, and the exit codes. So it isn't proved that every row is read, or that an outage goes to the right unit. Besides that rule, it's proved only that no two units have the same name, that a name finds its own unit, that reading the outages leaves each unit's name and figures alone, that the peaks come out in date order with no day twice, and that a unit's odds equal its three percentages.
 - Passing the right units, days and options from one proved step to the next.
-- The layout: the headings, the order of the lines and columns, the dates, megawatts and words, and the signs `%` and `<`. That includes how `days` groups its days, and its last line.
-- That it doesn't crash. Indexes, the sizes of numbers, and that no risk is negative are checked as it runs.
+- The layout: the headings, the order of the lines and columns, the dates, megawatts and words, and the signs `%` and `<`. That includes how `days` groups its days, which days a plan lists as over the limit, and the last line of each.
+- That it doesn't crash. Indexes, the sizes of numbers, that no risk is negative, and that a table that's been shortened for speed still covers the peaks that it's used for are checked as it runs.
 
-The tests run all three commands on generated files and options, and compare every word and the exit code with a slow model's. Those grids have up to five units, in round figures. Other generated cases read a unit to its last decimal place, type a peak with a comma under columns in any order, and read back figures whose denominators have over 100 digits. test/state_year.sh runs the built program on a year for 200 units.
+The tests run all four commands on generated files and options, and compare every word and the exit code with a slow model's. Those grids have up to five units, in round figures. Other generated cases read a unit to its last decimal place, type a peak with a comma under columns in any order, and read back figures whose denominators have over 100 digits. test/state_year.sh runs the built program on a year for 200 units. test/season.sh plans 35 requests for 70 units, and checks the plan with `days` and `request`.

@@ -612,6 +612,18 @@ test "the README's example" with scenarios {
   })
 }
 
+test "the README's plan" with scenarios {
+  scenarios.run(main, autostart: false, () => {
+    for (name, contents) in example { write_file("example/{name}", contents) }
+    expect lines_of(run_command("plan example --limit 4%").stdout)[3..7] == [
+      "Surajgarh 3 2027-07-18 to 2027-07-27 1.917821% approved",
+      "Nadipur 1 2027-07-12 to 2027-07-16 25.379064% refused: needs 286.5 MW more",
+      "Neelgiri Hydro 1 2027-07-15 to 2027-07-17 1.833738% approved",
+      "Sagar Gas - - refused: no free window in the forecast",
+    ]
+  })
+}
+
 fn with_grid(stations: [Station], peak_rows: Str, scene: fn()) {
   scenarios.run(main, autostart: false, () => {
     write_file("grid/units.csv", units_header + model.unit_rows(stations))
