@@ -1,7 +1,7 @@
 # Notes
 
 ## Open questions about the spec
-None.
+- May a request with a higher limit take a day of another approved window over that window's lower limit? The ticket that added `limit_percent` doesn't say. Rule 11 forbids it, so the program doesn't allow it, and a request can be refused even though its "Worst day" is within its own limit.
 
 ## Rules that must always hold
 1. Every capacity table totals exactly one.
@@ -14,9 +14,11 @@ None.
 8. A capacity table is true of the units in service on every day under its heading.
 9. No row of a file is silently dropped, and no unit or day is counted twice.
 10. No risk is printed, and no outage is approved, from a peaks.csv in which any row's peak may be split at a comma, by the rule in README.md, whatever the order of its columns.
-11. With the whole plan in place, every day of every approved window has a forecast and is within the limit. Each window has its requested length, lies within its dates, and overlaps no other outage of its unit.
+11. With the whole plan in place, every day of every approved window has a forecast and is within that request's limit, whatever the other rows' limits are. Each window has its requested length, lies within its dates, and overlaps no other outage of its unit.
 12. A plan refuses a request only if no window was permitted at its turn, and later rows never change whether or when an earlier one is approved.
 13. The megawatts named for a refusal are enough for that window, and a kilowatt less is enough for none of its free windows.
+14. A blank `limit_percent` cell is the same as having no such column.
+15. Giving every row the same limit yields the same windows, worst days and megawatts as giving that limit by `--limit`.
 
 ## Other rules
 - Units fail independently of each other, and a forecast peak is taken as certain.
@@ -31,8 +33,9 @@ None.
 - Unit names also match whatever the kind or number of spaces between their words, and invisible characters don't count. "Unit 1", "Unit1" and "Unit-1" are three units.
 - A unit or a forecast day that's listed twice is refused, and so is an outage for an unknown unit or one that ends before it begins. A unit's outages may overlap.
 - A row of requests.csv whose dates are too close for its length, or lie outside the forecast, is no mistake. It's refused for having no free window.
-- A day that's already over the limit doesn't change a plan's exit code, and stops only the windows that include it.
-- A quoted cell may run over several lines. But if that row's cells hold enough commas for another row (5 in units.csv, 3 in requests.csv, 2 in outages.csv, 1 in peaks.csv), it's refused, since stray quotes may have hidden one.
+- A day that's over `--limit` doesn't change a plan's exit code, and stops a window only if it's over the limit that the window is held to on that day.
+- On each day, a request in a plan is held to the lowest of its own limit and those of the approved windows that include the day. At its turn, those are the earlier rows' windows. For a refusal's megawatts, they're all those of the finished plan. A planned outage or a refused request sets no limit for others.
+- A quoted cell may run over several lines. But if that row's cells hold enough commas for another row (5 in units.csv, 3 in requests.csv with or without `limit_percent`, 2 in outages.csv, 1 in peaks.csv), it's refused, since stray quotes may have hidden one.
 - units.csv and peaks.csv each need at least one row. outages.csv has to exist, so that a misnamed file can't pass for having no outages. So does requests.csv for `plan`, the only command that reads it. `capacity` doesn't read peaks.csv.
 - Peaks may be in any order, and may skip days. A window isn't listed at all if its first day has no forecast, or it runs past the forecast's last day.
 - `days` has a heading for each part of a week, from its first forecast day to its last. The same units are under maintenance on every date between them, even one that has no forecast.
