@@ -6,8 +6,9 @@ import parallel
 import time { Date }
 import ./capacity { Risk, Span, Table, is_within }
 import ./fleet { Unit, all_as_scheduled, as_scheduled, fleet_weight, in_service }
+import ./limits { Limit, limit_on }
 import ./meaning { can_meet, is_need, over_outcomes, total_weight, unmet }
-import ./quantities { Kilowatts, Percent }
+import ./quantities { Kilowatts }
 import ./supply { Supply }
 
 pub data Peak { date: Date, demand: Kilowatts }
@@ -50,23 +51,29 @@ pub fn assess(units: [Unit], peaks: [Peak]) -> Outlook {
 // `power` is the least extra power that would bring the day within a limit.
 pub data Need { peak: Peak, power: Kilowatts }
 
-pub spec fn is_true_need(need: Need, units: [Unit], limit: Percent) -> Bool {
-  is_need(need.power, in_service(units, need.peak.date), need.peak.demand, limit)
+pub spec fn is_true_need(need: Need, units: [Unit], limit: Limit) -> Bool {
+  is_need(
+    need.power,
+    in_service(units, need.peak.date),
+    need.peak.demand,
+    limit_on(limit, need.peak.date),
+  )
 }
 
-pub spec fn are_needs(found: [Need], units: [Unit], peaks: [Peak], limit: Percent) -> Bool {
+pub spec fn are_needs(found: [Need], units: [Unit], peaks: [Peak], limit: Limit) -> Bool {
   found.map(need => need.peak) == peaks and every need in found { is_true_need(need, units, limit) }
 }
 
-pub spec fn needs_at_most(most: Int, units: [Unit], peak: Peak, limit: Percent) -> Bool {
-  peak.demand <= most or can_meet(in_service(units, peak.date), peak.demand - most, limit)
+pub spec fn needs_at_most(most: Int, units: [Unit], peak: Peak, limit: Limit) -> Bool {
+  peak.demand <= most
+    or can_meet(in_service(units, peak.date), peak.demand - most, limit_on(limit, peak.date))
 }
 
 // No day may need more than `most`. The smaller that is, the narrower the tables are.
 pub fn needs(
   units: [Unit],
   peaks: [Peak],
-  limit: Percent,
+  limit: Limit,
   most: Kilowatts = Int.max_value(),
 ) -> List<Need> {
   claim result.size == peaks.size and every at, need in result { need.peak == peaks[at] }
@@ -77,7 +84,12 @@ pub fn needs(
   findings = assess_with(Table.empty(), units, peaks, Search { limit, most })
   prove every at, finding in findings {
     if needs_at_most(most, units, peaks[at], limit) {
-      is_need(finding.need, in_service(units, peaks[at].date), peaks[at].demand, limit)
+      is_need(
+        finding.need,
+        in_service(units, peaks[at].date),
+        peaks[at].demand,
+        limit_on(limit, peaks[at].date),
+      )
     }
   } by {
     idle_units_change_no_need(finding.need, units, peaks[at], Search { limit, most })
@@ -86,11 +98,11 @@ pub fn needs(
   findings.map(finding => Need { peak: finding.day.peak, power: finding.need })
 }
 
-data Search { limit: Percent, most: Kilowatts }
+data Search { limit: Limit, most: Kilowatts }
 data Finding { day: Day, need: Kilowatts }
 
 // Every day is within this limit already.
-const no_search = Search { limit: 100, most: 0 }
+const no_search = Search { limit: Limit { own: 100 }, most: 0 }
 
 // Neighboring days have nearly the same units in service, so their tables share most of the work.
 // This adds to `shared` the units that are the same on all of these days, and leaves the others to
@@ -153,17 +165,18 @@ fn look_up(combined: Table, peak: Peak, search: Search) -> Finding {
   claim result.day.peak == peak and comes_from(result.day, combined.supplies)
   claim is_found(result.need, combined.supplies, peak, search)
 
+  limit = search.limit.on(peak.date)
   proof meaning.less_can_be_met(
     combined.supplies,
     combined.serves.low,
     unmet(peak.demand, search.most),
-    search.limit,
+    limit,
   )
   risk = combined.risk(peak.demand)
-  need = if is_within(risk.shortfall, combined.denominator, search.limit) {
+  need = if is_within(risk.shortfall, combined.denominator, limit) {
     0
   } else {
-    peak.demand - combined.firm_power(peak.demand, search.limit)
+    peak.demand - combined.firm_power(peak.demand, limit)
   }
 
   Finding { day: Day { peak, risk }, need }

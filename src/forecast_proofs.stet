@@ -68,8 +68,8 @@ spec fn capacity_of(units: [Unit]) -> Int { units.sum(unit => unit.supply.full_p
 // The need is the true one, if that's no more than the search looks for.
 spec fn is_found(need: Int, supplies: [Supply], peak: Peak, search: Search) -> Bool {
   opaque
-  not can_meet(supplies, unmet(peak.demand, search.most), search.limit)
-    or is_need(need, supplies, peak.demand, search.limit)
+  not can_meet(supplies, unmet(peak.demand, search.most), limit_on(search.limit, peak.date))
+    or is_need(need, supplies, peak.demand, limit_on(search.limit, peak.date))
 }
 
 proof fn same_needs(
@@ -92,15 +92,25 @@ proof fn same_needs(
   } by {
     spec one = lineup(added, waiting, peak.date)
     spec other = lineup(shared, units, peak.date)
-    meaning.limit_ignores_order(one, other, unmet(peak.demand, search.most), search.limit)
+    meaning.limit_ignores_order(
+      one,
+      other,
+      unmet(peak.demand, search.most),
+      limit_on(search.limit, peak.date),
+    )
   }
 }
 
 proof fn idle_units_change_no_need(need: Int, units: [Unit], peak: Peak, search: Search) {
   require is_found(need, all_as_scheduled(units, peak.date), peak, search)
   require needs_at_most(search.most, units, peak, search.limit)
-  claim is_need(need, in_service(units, peak.date), peak.demand, search.limit)
+  claim is_need(need, in_service(units, peak.date), peak.demand, limit_on(search.limit, peak.date))
 
   meaning.no_demand_is_never_short(in_service(units, peak.date))
-  fleet.idle_units_meet_nothing(units, peak.date, unmet(peak.demand, search.most), search.limit)
+  fleet.idle_units_meet_nothing(
+    units,
+    peak.date,
+    unmet(peak.demand, search.most),
+    limit_on(search.limit, peak.date),
+  )
 }

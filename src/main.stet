@@ -7,6 +7,7 @@ import ./figures { Precision }
 import ./fleet { Period, Unit, calendar, covers }
 import ./forecast { Peak }
 import ./input
+import ./limits { Limit }
 import ./plan
 import ./quantities { Percent }
 import ./report
@@ -107,10 +108,12 @@ fn read_limit(text: Str) -> Percent {
 fn Terms.request(self) -> Request {
   // The request is judged by the length and the limit that were asked for.
   claim if succeeds {
-    quantities.read_percent(@limit) == result.limit and match result.length {
-      :weeks(count) => count == (@weeks else 1) and @days is none
-      :days(count) => count == @days and @weeks is none
-    }
+    quantities.read_percent(@limit) == result.limit.own
+      and result.limit.caps.is_empty()
+      and match result.length {
+        :weeks(count) => count == (@weeks else 1) and @days is none
+        :days(count) => count == @days and @weeks is none
+      }
   }
 
   // The allowed dates are just those from --from to --until, both included.
@@ -122,7 +125,7 @@ fn Terms.request(self) -> Request {
     }
   }
 
-  limit = read_limit(@limit)
+  limit = Limit { own: read_limit(@limit) }
   allowed = Period { first: @from else calendar.first, last: @until else calendar.last }
   if allowed.last < allowed.first { fail BadInput { message: "--until is before --from" } }
   if @days is not none and @weeks is not none {

@@ -3,6 +3,7 @@
 import ./capacity { is_within }
 import ./fleet { Period, Unit }
 import ./forecast { Day, Need, Outlook, Peak, are_needs, is_true }
+import ./limits { Limit }
 import ./quantities { Percent }
 import ./refusal { Refusal, is_cheapest }
 import ./request { fits, is_free_window, meets_limit }
@@ -63,7 +64,7 @@ fn answers_for(finished: Schedule) -> List<Answer> {
 
   // These take the widest tables, and only a refusal uses them.
   needs = if finished.turns.any(turn => turn.approved is none) {
-    forecast.needs(finished.units, finished.peaks, finished.limit)
+    forecast.needs(finished.units, finished.peaks, Limit { own: finished.limit })
   } else {
     List<Need>()
   }
@@ -76,7 +77,7 @@ fn answers_for(finished: Schedule) -> List<Answer> {
 fn answer_to(turn: Turn, finished: Schedule, needs: [Need]) -> Answer {
   proved require stands(turn, finished.units, finished.peaks, finished.limit)
   proved require if turn.approved is none {
-    are_needs(needs, finished.units, finished.peaks, finished.limit)
+    are_needs(needs, finished.units, finished.peaks, Limit { own: finished.limit })
   }
 
   claim is_right(result, turn, finished)

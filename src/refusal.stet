@@ -5,6 +5,7 @@ import big { Integer }
 import time { Date, epoch_day }
 import ./fleet { Period, Unit, covers, in_service, is_under_maintenance }
 import ./forecast { Need, Peak, are_needs, is_true_need }
+import ./limits { Limit, limit_on }
 import ./meaning { can_meet, is_need, unmet }
 import ./quantities { Kilowatts, Percent }
 import ./request {
@@ -22,11 +23,11 @@ pub spec fn is_enough(
   period: Period,
   units: [Unit],
   peaks: [Peak],
-  limit: Percent,
+  limit: Limit,
 ) -> Bool {
   every peak in peaks {
     if covers(period, peak.date) {
-      can_meet(in_service(units, peak.date), unmet(peak.demand, power), limit)
+      can_meet(in_service(units, peak.date), unmet(peak.demand, power), limit_on(limit, peak.date))
     }
   }
 }
@@ -155,7 +156,7 @@ fn is_among(period: Period, dates: Set<Date>) -> Bool {
 
 // Taking a unit out adds to a day's need, but by no more than the unit's capacity. So this takes
 // each need off its peak, and looks only that far for the rest.
-fn needs_without(units: [Unit], at: Int, needs: [Need], limit: Percent) -> List<Need> {
+fn needs_without(units: [Unit], at: Int, needs: [Need], limit: Limit) -> List<Need> {
   proved require 0 <= at < units.size, every need in needs { is_true_need(need, units, limit) }
   claim are_needs(result, units.without(at), needs.map(need => need.peak), limit)
 
@@ -163,16 +164,26 @@ fn needs_without(units: [Unit], at: Int, needs: [Need], limit: Percent) -> List<
   unit = others.remove(at)
   lowered = needs.map(need => Peak { ..need.peak, demand: need.peak.demand - need.power })
   prove every peak in lowered {
-    can_meet(in_service(others, peak.date), unmet(peak.demand, unit.supply.full_power), limit)
+    can_meet(
+      in_service(others, peak.date),
+      unmet(peak.demand, unit.supply.full_power),
+      limit_on(limit, peak.date),
+    )
   } by {
-    fleet.cost_of_an_outage(units, at, peak.date, peak.demand, limit)
+    fleet.cost_of_an_outage(units, at, peak.date, peak.demand, limit_on(limit, peak.date))
   }
 
   more = forecast.needs(others, lowered, limit, unit.supply.full_power)
   raised =
     List.filled_by(needs.size, i => Need { ..needs[i], power: needs[i].power + more[i].power })
   prove every i, need in raised { is_true_need(need, others, limit) } by {
-    fleet.cost_of_an_outage(units, at, need.peak.date, lowered[i].demand + 1, limit)
+    fleet.cost_of_an_outage(
+      units,
+      at,
+      need.peak.date,
+      lowered[i].demand + 1,
+      limit_on(limit, need.peak.date),
+    )
   }
 
   raised

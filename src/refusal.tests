@@ -1,12 +1,19 @@
 import ./fleet { calendar }
 import ./helpers { outages_header, units_header }
 import ./input
+import ./limits { Cap }
 import ./model { date_of }
 import ./request { Count }
 
 // With Gas out, the shortfall chance is 4% up to 50 MW, 10% up to 100 MW, and certain above that.
 // Returns the first day of the window that's shown, and its need. All power is in kilowatts.
-fn ask_for_gas(demands: [Int?], days: Count, limit: Percent, outages: Str = "") -> (Int, Int)? {
+fn ask_for_gas(
+  demands: [Int?],
+  days: Count,
+  own: Percent,
+  outages: Str = "",
+  caps: [Cap] = [],
+) -> (Int, Int)? {
   listed = input.read_units(units_header + "Gas,500,0,100,0,0\nCoal,100,50,90,6,4\n")
   units = input.with_outages(listed, outages_header + outages)
   var peaks = List<Peak>()
@@ -14,6 +21,7 @@ fn ask_for_gas(demands: [Int?], days: Count, limit: Percent, outages: Str = "") 
     if given is some(demand) { peaks.push(Peak { date: date_of(day), demand }) }
   }
 
+  limit = Limit { own, caps }
   asked = Request { length: :days(days), allowed: calendar, limit }
   shown = try explain(units, 0, peaks, forecast.needs(units, peaks, limit), asked)
   (shown.window.period.first.day_number() - date_of(0).day_number(), shown.need)
@@ -24,6 +32,12 @@ test "a need is exact to the kilowatt, and a chance at the limit is within it" {
   expect ask_for_gas([120_500], 1, 10) == (0, 20_500)
   expect ask_for_gas([120_500], 1, 9.9999999999999999) == (0, 70_500)
   expect ask_for_gas([120_500], 1, 0) == (0, 120_500)
+}
+
+test "a day under a cap needs enough to come within the cap" {
+  caps = [Cap { period: Period { first: date_of(0), last: date_of(0) }, percent: 4 }]
+  expect ask_for_gas([90_000, 120_000], 2, 10, caps: caps) == (0, 40_000)
+  expect ask_for_gas([90_000, 120_000], 1, 10, caps: caps) == (1, 20_000)
 }
 
 test "a day that's already over the limit may need more than the unit's capacity" {

@@ -34,15 +34,18 @@ proof fn needs_say_what_is_enough(
   if power < 0 { return }
 
   prove every need in needs {
-    can_meet(in_service(units, need.peak.date), unmet(need.peak.demand, power), asked.limit)
-      == (need.power <= power)
+    can_meet(
+      in_service(units, need.peak.date),
+      unmet(need.peak.demand, power),
+      limit_on(asked.limit, need.peak.date),
+    ) == (need.power <= power)
   } by {
     need_is_least(
       need.power,
       power,
       in_service(units, need.peak.date),
       need.peak.demand,
-      asked.limit,
+      limit_on(asked.limit, need.peak.date),
     )
   }
 }

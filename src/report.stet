@@ -55,8 +55,7 @@ pub fn answer(unit: Unit, asked: Request, decision: Decision, precision: Precisi
     :days(count) => (count.with_noun("day", "days"), "")
   }
 
-  var text =
-    "Request: {name} out for {length}, with a risk limit of {percent_text(asked.limit)} a day\n\n"
+  var text = "Request: {name} out for {length}, with a risk limit of {percent_text(asked.limit.own)} a day\n\n"
   if decision.windows.is_empty() {
     return text + "Refused: the forecast doesn't cover {length}{start}, within the dates allowed\n"
   }

@@ -6,6 +6,7 @@ import time { Date, epoch_day }
 import ./capacity { Risk, is_within }
 import ./fleet { Period, Unit, covers, in_service, is_under_maintenance }
 import ./forecast { Day, Outlook, Peak, is_true }
+import ./limits { Limit, limit_on }
 import ./meaning { installed, over_outcomes, total_weight }
 import ./quantities { Percent, hundred_percent }
 
@@ -15,8 +16,8 @@ pub type Length =
   | weeks(Count)  // from a Monday
   | days(Count)   // from any day
 
-// The outage has to lie inside `allowed`. `limit` is the most that a day's shortfall chance may be.
-pub data Request { length: Length, allowed: Period, limit: Percent }
+// The outage has to lie inside `allowed`.
+pub data Request { length: Length, allowed: Period, limit: Limit }
 
 pub type Verdict =
   | permitted
@@ -48,11 +49,11 @@ pub spec fn is_safe(
   unit: Unit,
   others: [Unit],
   peaks: [Peak],
-  limit: Percent,
+  limit: Limit,
 ) -> Bool {
   is_free_window(period, unit, peaks)
     and (every peak in peaks {
-      if covers(period, peak.date) { meets_limit(others, peak, limit) }
+      if covers(period, peak.date) { meets_limit(others, peak, limit_on(limit, peak.date)) }
     })
 }
 
@@ -81,7 +82,7 @@ pub spec fn is_explained(
   unit: Unit,
   others: [Unit],
   peaks: [Peak],
-  limit: Percent,
+  limit: Limit,
 ) -> Bool {
   period = window.period
   is_forecast = every date: Date {
@@ -108,9 +109,13 @@ pub spec fn is_explained(
     :over_limit(risky) => is_forecast
       and is_free
       and covers(period, risky)
-      and (any peak in peaks { peak.date == risky and not meets_limit(others, peak, limit) })
+      and (any peak in peaks {
+        peak.date == risky and not meets_limit(others, peak, limit_on(limit, peak.date))
+      })
       and (every peak in peaks {
-        if leads_up_to(period, peak.date, risky) { meets_limit(others, peak, limit) }
+        if leads_up_to(period, peak.date, risky) {
+          meets_limit(others, peak, limit_on(limit, peak.date))
+        }
       })
   }
 }
@@ -179,7 +184,7 @@ pub fn decide(units: [Unit], at: Int, peaks: [Peak], request: Request) -> Decisi
 
   // Unless the limit is 100%, what's left in service could always meet the peak by running fully.
   claim every window in result.windows {
-    if window.verdict is :permitted and request.limit < 100 {
+    if window.verdict is :permitted and request.limit.own < 100 {
       every peak in peaks {
         if covers(window.period, peak.date) {
           peak.demand <= installed(in_service(units.without(at), peak.date))
@@ -246,7 +251,7 @@ fn period_from(first: Date, length: Length) -> Period? {
   Period { first, last: try first.plus_days(size - 1) }
 }
 
-fn judge(period: Period, unit: Unit, outlook: Outlook, limit: Percent) -> Window {
+fn judge(period: Period, unit: Unit, outlook: Outlook, limit: Limit) -> Window {
   claim result.period == period and is_judged(result, unit, outlook, limit)
 
   days = outlook.days.filter(day => period.has(day.peak.date))
@@ -260,7 +265,7 @@ fn verdict_on(
   unit: Unit,
   days: [Day],
   denominator: Integer,
-  limit: Percent,
+  limit: Limit,
 ) -> Verdict {
   proved require every day in days { covers(period, day.peak.date) }
   claim follows_from(result, period, unit, days, denominator.value(), limit)
@@ -272,7 +277,8 @@ fn verdict_on(
 
   if dates.first_where(date => unit.is_out_on(date)) is some(clash) { return :already_out(clash) }
 
-  too_risky = days.filter(day => not is_within(day.risk.shortfall, denominator, limit))
+  too_risky =
+    days.filter(day => not is_within(day.risk.shortfall, denominator, limit.on(day.peak.date)))
   risky = too_risky.min_by(day => day.peak.date.day_number()) else return :permitted
   :over_limit(risky.peak.date)
 }

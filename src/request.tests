@@ -1,6 +1,7 @@
 import ./fleet { calendar }
 import ./helpers { date, outages_header, units_header, units_of }
 import ./input
+import ./limits { Cap }
 import ./model { DayIndex, Station, date_of }
 
 // With Gas out, the shortfall chance is 4% up to 50 MW, 10% up to 100 MW, and certain above that.
@@ -18,7 +19,10 @@ fn forecast_of(weeks: [[Int; 7]]) -> List<Peak> {
   })
 }
 
-fn one_week(limit: Percent) -> Request { Request { length: :weeks(1), allowed: calendar, limit } }
+fn one_week(own: Percent, caps: [Cap] = []) -> Request {
+  Request { length: :weeks(1), allowed: calendar, limit: Limit { own, caps } }
+}
+
 fn Decision.start(self) -> Date? { @approved?.period.first }
 fn Decision.verdicts(self) -> List<Verdict> { @windows.map(window => window.verdict) }
 
@@ -35,6 +39,25 @@ test "one bad day rules out a week that's otherwise the safest" {
   decision = ask_for_gas(forecast_of([quiet, [50; 7]]), one_week(4))
   expect decision.verdicts() == [:over_limit(date_of(bad_day)), :permitted]
   expect decision.start() == date("2027-02-22")
+}
+
+fn cap(first: Int, last: Int, percent: Percent) -> Cap {
+  Cap { period: Period { first: date_of(first), last: date_of(last) }, percent }
+}
+
+test "a cap lowers the limit on just its own days" {
+  peaks = forecast_of([[100; 7], [100; 7], [100; 7]])
+  day = each(7..14)
+  expect ask_for_gas(peaks, one_week(10, [cap(day, day, 9.9999999999999999)])).verdicts()
+    == [:permitted, :over_limit(date_of(day)), :permitted]
+}
+
+test "the lowest cap counts, and none raises the limit" {
+  peaks = forecast_of([[100; 7]])
+  caps: List<Cap> = [cap(0, 6, 10), cap(3, 4, 4)]
+  expect ask_for_gas(peaks, one_week(100, each(caps, caps.reversed()))).verdicts()
+    == [:over_limit(date_of(3))]
+  expect ask_for_gas(peaks, one_week(4, [cap(0, 6, 100)])).verdicts() == [:over_limit(date_of(0))]
 }
 
 test "a refusal names the first day over the limit, whatever order the peaks are in" {
@@ -75,7 +98,7 @@ test "a window lies wholly inside the allowed dates" {
   decision = ask_for_gas(forecast_of([[0; 7], [50; 7], [50; 7], [0; 7]]), Request {
     length: :weeks(2),
     allowed,
-    limit: 4,
+    limit: Limit { own: 4 },
   })
 
   expect decision.windows.map(window => "{window.period}") == ["2027-02-22 to 2027-03-07"]
@@ -120,7 +143,12 @@ test "the approved window is the one that the model picks" (
     }
   }
 
-  request = Request { length: :weeks(weeks), allowed: calendar, limit: Percent(6.25) * limit }
+  request = Request {
+    length: :weeks(weeks),
+    allowed: calendar,
+    limit: Limit { own: Percent(6.25) * limit },
+  }
+
   expect decide(units, at, peaks, request).start()
     == model.best_start(asking, others, megawatts, 7 * weeks, 7, 16 * limit).map(date_of)
 }

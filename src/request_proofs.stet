@@ -1,7 +1,7 @@
 // Why a verdict that's read off an outlook is right about the fleet and the forecast themselves.
 part of request
 
-spec fn is_judged(window: Window, unit: Unit, outlook: Outlook, limit: Percent) -> Bool {
+spec fn is_judged(window: Window, unit: Unit, outlook: Outlook, limit: Limit) -> Bool {
   window.days == outlook.days.filter(day => covers(window.period, day.peak.date))
     and window.total.shortfall.value() == window.days.sum(day => day.risk.shortfall.value())
     and window.total.missing.value() == window.days.sum(day => day.risk.missing.value())
@@ -19,8 +19,8 @@ spec fn has_day(days: [Day], date: Date) -> Bool {
   any day in days { day.peak.date == date }
 }
 
-spec fn is_under(day: Day, denominator: Int, limit: Percent) -> Bool {
-  day.risk.shortfall.value() * hundred_percent <= denominator * limit.units
+spec fn is_under(day: Day, denominator: Int, limit: Limit) -> Bool {
+  day.risk.shortfall.value() * hundred_percent <= denominator * limit_on(limit, day.peak.date).units
 }
 
 // This is `is_explained` and `is_safe`, in terms of the window's own days.
@@ -30,7 +30,7 @@ spec fn follows_from(
   unit: Unit,
   days: [Day],
   denominator: Int,
-  limit: Percent,
+  limit: Limit,
 ) -> Bool {
   is_forecast = every date: Date {
     if covers(period, date) { has_day(days, date) }
@@ -102,7 +102,7 @@ proof fn judged_rightly(
 
   prove every day in window.days {
     is_under(day, outlook.denominator.value(), request.limit)
-      == meets_limit(others, day.peak, request.limit)
+      == meets_limit(others, day.peak, limit_on(request.limit, day.peak.date))
   } by {
     limit_is_exact(day, outlook.denominator.value(), others, request.limit)
   }
@@ -119,9 +119,10 @@ proof fn inner_period_decides(peaks: [Peak], outer: Period, inner: Period) {
     == peaks.filter(peak => covers(inner, peak.date))
 }
 
-proof fn limit_is_exact(day: Day, denominator: Int, units: [Unit], limit: Percent) {
+proof fn limit_is_exact(day: Day, denominator: Int, units: [Unit], limit: Limit) {
   require denominator > 0, is_true(day, denominator, units)
-  claim is_under(day, denominator, limit) == meets_limit(units, day.peak, limit)
+  claim is_under(day, denominator, limit)
+    == meets_limit(units, day.peak, limit_on(limit, day.peak.date))
 }
 
 proof fn limit_needs_capacity(units: [Unit], peak: Peak, limit: Percent) {

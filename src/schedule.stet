@@ -6,6 +6,7 @@ import ./fleet {
   Period, Unit, all_as_scheduled, as_scheduled, covers, in_service, is_under_maintenance,
 }
 import ./forecast { Peak }
+import ./limits { Limit }
 import ./meaning { over_outcomes, total_weight, unmet }
 import ./quantities { Percent }
 import ./request { Count, Request, fits, has_forecast, is_safe, meets_limit }
@@ -14,9 +15,11 @@ import ./request { Count, Request, fits, has_forecast, is_safe, meets_limit }
 pub data Entry { at: Size, days: Count, allowed: Period }
 
 pub fn Entry.request(self, limit: Percent) -> Request {
-  claim result.length == :days(@days) and result.allowed == @allowed and result.limit == limit
+  claim result.length == :days(@days)
+    and result.allowed == @allowed
+    and result.limit == Limit { own: limit }
 
-  Request { length: :days(@days), allowed: @allowed, limit }
+  Request { length: :days(@days), allowed: @allowed, limit: Limit { own: limit } }
 }
 
 // `approved` is none if the request was refused.
@@ -70,7 +73,7 @@ pub spec fn stands(turn: Turn, units: [Unit], peaks: [Peak], limit: Percent) -> 
   (at, asked) = (turn.entry.at, turn.entry.request(limit))
   period = turn.approved
     else return at < units.size and every other: Period {
-      not (fits(other, asked) and is_safe(other, units[at], units.without(at), peaks, limit))
+      not (fits(other, asked) and is_safe(other, units[at], units.without(at), peaks, asked.limit))
     }
 
   fits(period, asked)

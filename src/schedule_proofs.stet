@@ -21,7 +21,10 @@ proof fn approval_stands(
 ) {
   require turn.approved == period, fits(period, turn.entry.request(limit))
   require has_new_outage(after, before, turn.entry.at, period)
-  require is_safe(period, before[turn.entry.at], before.without(turn.entry.at), peaks, limit)
+  require is_safe(period, before[turn.entry.at], before.without(turn.entry.at), peaks, Limit {
+    own: limit,
+  })
+
   claim stands(turn, after, peaks, limit)
 
   who_is_left(after, before, turn.entry.at, period, peaks)
@@ -39,7 +42,7 @@ proof fn earlier_turn_stands(
   limit: Percent,
 ) {
   require stands(turn, before, peaks, limit), has_new_outage(after, before, at, period)
-  require is_safe(period, before[at], before.without(at), peaks, limit)
+  require is_safe(period, before[at], before.without(at), peaks, Limit { own: limit })
   claim stands(turn, after, peaks, limit)
 
   if turn.approved is not none {
@@ -57,8 +60,8 @@ proof fn earlier_turn_stands(
   }
 
   prove every other: Period {
-    if is_safe(other, after[own], after.without(own), peaks, limit) {
-      is_safe(other, before[own], before.without(own), peaks, limit)
+    if is_safe(other, after[own], after.without(own), peaks, Limit { own: limit }) {
+      is_safe(other, before[own], before.without(own), peaks, Limit { own: limit })
     }
   }
 }

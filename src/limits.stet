@@ -1,0 +1,34 @@
+// The highest shortfall chance that a request may leave on each day.
+import time { Date }
+import ./fleet { Period, covers }
+import ./quantities { Percent }
+
+// No day of the period may go over `percent`, whatever the request's own limit is.
+pub data Cap { period: Period, percent: Percent }
+
+pub data Limit { own: Percent, caps: List<Cap> = [] }
+
+pub spec fn limit_on(limit: Limit, date: Date) -> Percent { lowest_on(limit.own, limit.caps, date) }
+
+spec fn lowest_on(own: Percent, caps: [Cap], date: Date) -> Percent {
+  claim result <= own and every cap in caps {
+    if covers(cap.period, date) { result <= cap.percent }
+  }
+
+  claim result == own or any cap in caps { covers(cap.period, date) and result == cap.percent }
+
+  last = caps.last() else return own
+  others = lowest_on(own, caps[..caps.size - 1], date)
+  if covers(last.period, date) and last.percent < others { last.percent } else { others }
+}
+
+pub fn Limit.on(self, date: Date) -> Percent {
+  claim result == limit_on(self, date)
+
+  var lowest = @own
+  for cap in @caps {
+    if cap.percent < lowest and cap.period.has(date) { lowest = cap.percent }
+  }
+
+  lowest
+}
