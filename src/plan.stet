@@ -3,7 +3,6 @@
 import ./capacity { is_within }
 import ./fleet { Period, Unit }
 import ./forecast { Day, Need, Outlook, Peak, are_needs, is_true }
-import ./limits { Limit }
 import ./quantities { Percent }
 import ./refusal { Refusal, is_cheapest }
 import ./request { fits, is_free_window, meets_limit }
@@ -20,7 +19,7 @@ pub data Plan { finished: Schedule, answers: List<Answer>, before: Outlook, afte
 // The answer is for this turn's unit, and is true of the finished plan. A refusal always needs some
 // power.
 pub spec fn is_right(answer: Answer, turn: Turn, finished: Schedule) -> Bool {
-  (at, asked) = (turn.entry.at, turn.entry.request(finished.limit))
+  (at, asked) = (turn.entry.at, finished.request_for(turn.entry))
   unit = finished.units.get(at) else return false
   answer.name == unit.name and match answer.outcome {
     :approved(period) => turn.approved == period
@@ -62,30 +61,35 @@ fn answers_for(finished: Schedule) -> List<Answer> {
   claim result.size == finished.turns.size
   claim every i, answer in result { is_right(answer, finished.turns[i], finished) }
 
-  // These take the widest tables, and only a refusal uses them.
-  needs = if finished.turns.any(turn => turn.approved is none) {
-    forecast.needs(finished.units, finished.peaks, Limit { own: finished.limit })
-  } else {
-    List<Need>()
+  // These take the widest tables, so they're only found for refusals, and once for each limit.
+  var needs = Map<Percent, List<Need>>()
+  var answers = List<Answer>()
+  for turn in finished.turns {
+    limit = finished.request_for(turn.entry).limit
+    if turn.approved is none and not needs.has(limit.own) {
+      needs[limit.own] = forecast.needs(finished.units, finished.peaks, limit)
+    }
+
+    answers.push(answer_to(turn, finished, needs))
   }
 
-  var answers = List<Answer>()
-  for turn in finished.turns { answers.push(answer_to(turn, finished, needs)) }
   answers
 }
 
-fn answer_to(turn: Turn, finished: Schedule, needs: [Need]) -> Answer {
-  proved require stands(turn, finished.units, finished.peaks, finished.limit)
+fn answer_to(turn: Turn, finished: Schedule, needs: Map<Percent, List<Need>>) -> Answer {
+  spec limit = finished.request_for(turn.entry).limit
+  proved require stands(turn, finished.units, finished.peaks, limit)
   proved require if turn.approved is none {
-    are_needs(needs, finished.units, finished.peaks, Limit { own: finished.limit })
+    needs.get(limit.own) is some(found) and are_needs(found, finished.units, finished.peaks, limit)
   }
 
   claim is_right(result, turn, finished)
 
-  (at, asked) = (turn.entry.at, turn.entry.request(finished.limit))
+  (at, asked) = (turn.entry.at, finished.request_for(turn.entry))
   outcome: Outcome = if turn.approved is some(period) {
     :approved(period)
-  } else if refusal.explain(finished.units, at, finished.peaks, needs, asked) is some(shown) {
+  } else if refusal.explain(finished.units, at, finished.peaks, needs[asked.limit.own], asked)
+      is some(shown) {
     :refused(shown)
   } else {
     :no_free_window

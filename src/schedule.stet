@@ -6,24 +6,34 @@ import ./fleet {
   Period, Unit, all_as_scheduled, as_scheduled, covers, in_service, is_under_maintenance,
 }
 import ./forecast { Peak }
-import ./limits { Limit }
+import ./limits { Cap, Limit, limit_on }
 import ./meaning { over_outcomes, total_weight, unmet }
 import ./quantities { Percent }
 import ./request { Count, Request, fits, has_forecast, is_safe, meets_limit }
 
-// One row of requests.csv. `at` is its unit's position in the fleet.
-pub data Entry { at: Size, days: Count, allowed: Period }
+// One row of requests.csv. `at` is its unit's position in the fleet, and `limit` is none if it goes
+// by the plan's.
+pub data Entry { at: Size, days: Count, allowed: Period, limit: Percent? = none }
 
-pub fn Entry.request(self, limit: Percent) -> Request {
-  claim result.length == :days(@days)
-    and result.allowed == @allowed
-    and result.limit == Limit { own: limit }
+pub fn Entry.request(self, limit: Limit) -> Request {
+  claim result.length == :days(@days) and result.allowed == @allowed and result.limit == limit
 
-  Request { length: :days(@days), allowed: @allowed, limit: Limit { own: limit } }
+  Request { length: :days(@days), allowed: @allowed, limit }
 }
 
 // `approved` is none if the request was refused.
 pub data Turn { entry: Entry, approved: Period? }
+
+// A request may not take a day of an approved window over that window's limit, however high its own
+// is. `usual` is the limit of a row that gives none.
+pub fn limit_among(turns: [Turn], usual: Percent, own: Percent) -> Limit {
+  caps = turns.filter_map(turn => {
+    cap = Cap { period: try turn.approved, percent: turn.entry.limit else usual }
+    if cap.percent < own { cap } else { none }
+  })
+
+  Limit { own, caps }
+}
 
 // `given` is the fleet as it was read, and `units` also has the approved windows as outages.
 pub type Schedule {
@@ -49,7 +59,9 @@ pub type Schedule {
     }
   }
   // Every verdict still stands, with all the later approvals in place.
-  claim every turn in @turns { stands(turn, @units, @peaks, @limit) }
+  claim every turn in @turns {
+    stands(turn, @units, @peaks, limit_among(@turns, @limit, turn.entry.limit else @limit))
+  }
 
 pub spec fn is_same_fleet(units: [Unit], others: [Unit]) -> Bool {
   units.size == others.size and every at, unit in units {
@@ -66,14 +78,14 @@ pub spec fn is_taken_out(at: Int, date: Date, given: [Unit], turns: [Turn]) -> B
     or any turn in turns { takes_out(turn, at, date) }
 }
 
-// An approved window is as it was asked for, and each of its days has a forecast and is within the
-// limit. A refused request has no safe window.
-pub spec fn stands(turn: Turn, units: [Unit], peaks: [Peak], limit: Percent) -> Bool {
+// An approved window is as it was asked for, and each of its days has a forecast and is within its
+// own limit. A refused request has no safe window.
+pub spec fn stands(turn: Turn, units: [Unit], peaks: [Peak], limit: Limit) -> Bool {
   opaque
   (at, asked) = (turn.entry.at, turn.entry.request(limit))
   period = turn.approved
     else return at < units.size and every other: Period {
-      not (fits(other, asked) and is_safe(other, units[at], units.without(at), peaks, asked.limit))
+      not (fits(other, asked) and is_safe(other, units[at], units.without(at), peaks, limit))
     }
 
   fits(period, asked)
@@ -81,7 +93,7 @@ pub spec fn stands(turn: Turn, units: [Unit], peaks: [Peak], limit: Percent) -> 
       if covers(period, date) { has_forecast(peaks, date) }
     })
     and (every peak in peaks {
-      if covers(period, peak.date) { meets_limit(units, peak, limit) }
+      if covers(period, peak.date) { meets_limit(units, peak, limit.own) }
     })
 }
 
@@ -89,10 +101,15 @@ pub fn Schedule.new(units: [Unit], peaks: [Peak], limit: Percent) -> Schedule {
   Schedule { given: units, units, peaks, limit, turns: [] }
 }
 
+pub fn Schedule.request_for(self, entry: Entry) -> Request {
+  entry.request(limit_among(@turns, @limit, entry.limit else @limit))
+}
+
 pub fn Schedule.add(edit self, entry: Entry) {
   require entry.at < @units.size
 
-  // No earlier turn changes, and this one gets what the request command would approve.
+  // No earlier turn changes, and this one gets what the request command would approve at each
+  // day's limit.
   claim @turns
     == old @turns + [
       Turn {
@@ -101,24 +118,36 @@ pub fn Schedule.add(edit self, entry: Entry) {
           old @units,
           entry.at,
           @peaks,
-          entry.request(@limit),
+          (old self).request_for(entry),
         ).approved?.period,
       },
     ]
   claim @given == old @given and @peaks == old @peaks and @limit == old @limit
 
-  decision = request.decide(@units, entry.at, @peaks, entry.request(@limit))
+  asked = @request_for(entry)
+  decision = request.decide(@units, entry.at, @peaks, asked)
   approved = decision.approved?.period
   turn = Turn { entry, approved }
   if approved is some(period) {
     spec before = @units
     @units[entry.at].outages.push(period)
-    proof approval_stands(turn, @units, before, period, @peaks, @limit)
-    prove every earlier in @turns { stands(earlier, @units, @peaks, @limit) } by {
-      earlier_turn_stands(earlier, @units, before, entry.at, period, @peaks, @limit)
+    proof approval_stands(turn, @units, before, period, @peaks, asked.limit)
+    prove every earlier in @turns {
+      stands(earlier, @units, @peaks, limit_among(@turns, @limit, earlier.entry.limit else @limit))
+    } by {
+      earlier_turn_stands(
+        earlier,
+        limit_among(@turns, @limit, earlier.entry.limit else @limit),
+        @units,
+        before,
+        entry.at,
+        period,
+        @peaks,
+        asked.limit,
+      )
     }
   }
 
-  prove stands(turn, @units, @peaks, @limit)
+  prove stands(turn, @units, @peaks, asked.limit)
   @turns.push(turn)
 }

@@ -39,3 +39,34 @@ test "another order of rows may fit more requests" {
   expect starts(megawatts, [(0, 1), (1, 2)]) == [0, none]
   expect starts(megawatts, [(1, 2), (0, 1)]) == [0, 3]
 }
+
+// Any one of three units can meet the peak, and each fails a tenth of the time. So a day's
+// shortfall chance is 1% with one of them out, and 10% with two. Each in turn asks for the only
+// day.
+fn approvals(usual: Percent, own_limits: [Percent?]) -> List<Bool> {
+  units = input.read_units(units_header + "A,1,0,90,0,10\nB,1,0,90,0,10\nC,1,0,90,0,10\n")
+  var schedule = Schedule(units, [Peak { date: date_of(0), demand: 1000 }], usual)
+  for at, limit in own_limits {
+    schedule.add(Entry { at, days: 1, allowed: calendar, limit })
+  }
+
+  schedule.turns.map(turn => turn.approved is not none)
+}
+
+test "a request's own limit may be higher or lower than the plan's" {
+  expect approvals(0, [1]) == [true]
+  expect approvals(100, [0]) == [false]
+  expect approvals(0, [10, 10]) == [true, true]
+}
+
+test "a higher limit can't take an earlier approval over its own" {
+  expect approvals(100, [9.9999999999999999, each(100, none)]) == [true, false]
+  expect approvals(1, [none, 100]) == [true, false]
+  expect approvals(0, [10, 100, 100]) == [true, true, false]
+}
+
+test "an earlier approval doesn't raise a later request's limit" {
+  expect approvals(1, [100, none]) == [true, false]
+}
+
+test "a refused request sets no limit for others" { expect approvals(0, [0, 1]) == [false, true] }

@@ -17,32 +17,34 @@ proof fn approval_stands(
   before: [Unit],
   period: Period,
   peaks: [Peak],
-  limit: Percent,
+  limit: Limit,
 ) {
   require turn.approved == period, fits(period, turn.entry.request(limit))
   require has_new_outage(after, before, turn.entry.at, period)
-  require is_safe(period, before[turn.entry.at], before.without(turn.entry.at), peaks, Limit {
-    own: limit,
-  })
-
+  require is_safe(period, before[turn.entry.at], before.without(turn.entry.at), peaks, limit)
   claim stands(turn, after, peaks, limit)
 
   who_is_left(after, before, turn.entry.at, period, peaks)
 }
 
-// A day that two windows share was judged again for the later one. And a window that wasn't safe
-// doesn't become so when more units are out.
+// A day that two windows share was judged again for the later one, by a limit that's no higher. And
+// a window that wasn't safe doesn't become so when more units are out.
 proof fn earlier_turn_stands(
   turn: Turn,
+  limit: Limit,
   after: [Unit],
   before: [Unit],
   at: Int,
   period: Period,
   peaks: [Peak],
-  limit: Percent,
+  later_limit: Limit,
 ) {
   require stands(turn, before, peaks, limit), has_new_outage(after, before, at, period)
-  require is_safe(period, before[at], before.without(at), peaks, Limit { own: limit })
+  require is_safe(period, before[at], before.without(at), peaks, later_limit)
+  require every date: Date {
+    if takes_out(turn, turn.entry.at, date) { limit_on(later_limit, date) <= limit.own }
+  }
+
   claim stands(turn, after, peaks, limit)
 
   if turn.approved is not none {
@@ -52,16 +54,21 @@ proof fn earlier_turn_stands(
 
   own = turn.entry.at
   prove every peak in peaks {
-    if meets_limit(after.without(own), peak, limit) {
-      meets_limit(before.without(own), peak, limit)
+    if meets_limit(after.without(own), peak, limit_on(limit, peak.date)) {
+      meets_limit(before.without(own), peak, limit_on(limit, peak.date))
     }
   } by {
-    more_outages_meet_no_more(after.without(own), before.without(own), peak, limit)
+    more_outages_meet_no_more(
+      after.without(own),
+      before.without(own),
+      peak,
+      limit_on(limit, peak.date),
+    )
   }
 
   prove every other: Period {
-    if is_safe(other, after[own], after.without(own), peaks, Limit { own: limit }) {
-      is_safe(other, before[own], before.without(own), peaks, Limit { own: limit })
+    if is_safe(other, after[own], after.without(own), peaks, limit) {
+      is_safe(other, before[own], before.without(own), peaks, limit)
     }
   }
 }
