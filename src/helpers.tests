@@ -6,6 +6,7 @@ import ./model { Station }
 pub const units_header = "unit,capacity_mw,partial_mw,full_percent,partial_percent,out_percent\n"
 pub const outages_header = "unit,first_day,last_day\n"
 pub const requests_header = "unit,days,earliest_day,latest_day\n"
+pub const limits_header = "unit,days,earliest_day,latest_day,limit_percent\n"
 pub const peaks_header = "date,peak_mw\n"
 
 pub const split_message =

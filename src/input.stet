@@ -75,7 +75,7 @@ pub fn read_requests(units: [Unit], text: Str) -> List<Entry> {
     }
 
     if allowed.last < allowed.first { fail line.mistake("latest_day is before earliest_day") }
-    Entry { at, days, allowed }
+    Entry { at, days, allowed, limit: line.percent_if_given("limit_percent") }
   })
 }
 
@@ -213,6 +213,11 @@ fn Line.power(self, column: Str) -> Kilowatts {
 fn Line.percent(self, column: Str) -> Percent {
   read_percent(@cell(column))
     else fail @mistake("{column} has to be from 0 to 100, with at most 16 decimal places")
+}
+
+// The file needn't have this column.
+fn Line.percent_if_given(self, column: Str) -> Percent? {
+  if not @headings.has(column) or @cell(column).is_empty() { none } else { @percent(column) }
 }
 
 fn Line.date(self, column: Str) -> Date {

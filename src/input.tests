@@ -1,6 +1,6 @@
 import random
 import ./helpers {
-  date, outages_header, peaks_header, requests_header, split_message, units_header,
+  date, limits_header, outages_header, peaks_header, requests_header, split_message, units_header,
 }
 
 fn units_mistake(rows: Str) -> Text {
@@ -96,6 +96,28 @@ test "a mistake in the requests is refused, with its line" {
     == "line 2: latest_day is before earliest_day"
   expect read_requests(koradi(), "unit,days\n") fails Mistake {
     message: "the header has no column named earliest_day",
+  }
+}
+
+fn limit_in(cell: Str) -> Percent? {
+  read_requests(koradi(), "{limits_header}Koradi 8,1,,,{cell}\n")[0].limit
+}
+
+test "a request's limit is written as for --limit, and 0 isn't a blank" {
+  expect limit_in(each("12.5", "12.50%", " 12.5 ", `"12.5"`)) == 12.5
+  expect limit_in("0") == 0 and limit_in("100%") == 100
+  expect limit_in(each("", " ", "\u{a0}", `""`)) is none
+}
+
+test "any other limit is refused, and so is a second column of them" {
+  expect limit_in(
+    each("-1", "100.1", "%", "5%%", "-", "five", `"2,5"`, "0.00000000000000001")
+  ) fails Mistake {
+    message: "line 2: limit_percent has to be from 0 to 100, with at most 16 decimal places",
+  }
+
+  expect read_requests(koradi(), "Limit_Percent,{limits_header}") fails Mistake {
+    message: "line 1: two columns have the same name",
   }
 }
 
@@ -212,6 +234,8 @@ test "whatever is typed among the remarks, each file is read in full or refused"
   check_remarks(peaks, remarks, position, read_peaks)
   requests = requests_header + [1, 2, 3].map(n => "Koradi 8,{n},,\n").join("")
   check_remarks(requests, remarks, position, text => read_requests(koradi(), text))
+  limited = limits_header + [1, 2, 3].map(n => "Koradi 8,{n},,,{n}%\n").join("")
+  check_remarks(limited, remarks, position, text => read_requests(koradi(), text))
 }
 
 test "a hidden row is refused even if it has no cell for a remark" {

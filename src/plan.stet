@@ -10,8 +10,8 @@ import ./schedule { Entry, Schedule, Turn, stands }
 
 pub type Outcome = approved(Period) | refused(Refusal) | no_free_window
 
-// `name` is the unit's.
-pub data Answer { name: Text, outcome: Outcome }
+// `name` is the unit's, and `limit` is the row's own, if it gives one.
+pub data Answer { name: Text, limit: Percent?, outcome: Outcome }
 
 // `before` is without the approved outages, and `after` is with them.
 pub data Plan { finished: Schedule, answers: List<Answer>, before: Outlook, after: Outlook }
@@ -21,7 +21,7 @@ pub data Plan { finished: Schedule, answers: List<Answer>, before: Outlook, afte
 pub spec fn is_right(answer: Answer, turn: Turn, finished: Schedule) -> Bool {
   (at, asked) = (turn.entry.at, finished.request_for(turn.entry))
   unit = finished.units.get(at) else return false
-  answer.name == unit.name and match answer.outcome {
+  answer.name == unit.name and answer.limit == turn.entry.limit and match answer.outcome {
     :approved(period) => turn.approved == period
     :refused(shown) => turn.approved is none
       and shown.need > 0
@@ -95,7 +95,7 @@ fn answer_to(turn: Turn, finished: Schedule, needs: Map<Percent, List<Need>>) ->
     :no_free_window
   }
 
-  Answer { name: finished.units[at].name, outcome }
+  Answer { name: finished.units[at].name, limit: turn.entry.limit, outcome }
 }
 
 pub fn Plan.days_over_limit(self) -> List<Day> {

@@ -135,18 +135,19 @@ fn answer_cells(row: Answer, after: Outlook, precision: Precision) -> List<Text>
   }
 
   name = printf.replace_control_chars(row.name)
+  ending = if row.limit is some(own) { " (limit {percent_text(own)})" } else { "" }
   match row.outcome {
     :approved(period) => {
       worst = worst_shortfall(after.days.filter(day => period.has(day.peak.date)))
-      [name, "{period}", chance_text(worst, after.denominator, precision), "approved"]
+      [name, "{period}", chance_text(worst, after.denominator, precision), "approved{ending}"]
     }
     :refused(shown) => [
       name,
       "{shown.window.period}",
       chance_text(worst_shortfall(shown.window.days), shown.denominator, precision),
-      "refused: needs {megawatts_text(shown.need)} MW more",
+      "refused: needs {megawatts_text(shown.need)} MW more{ending}",
     ]
-    :no_free_window => [name, "-", "-", "refused: no free window in the forecast"]
+    :no_free_window => [name, "-", "-", "refused: no free window in the forecast{ending}"]
   }
 }
 
