@@ -946,6 +946,18 @@ test "--from and --until may be a window's own first and last days, and no neare
   )
 }
 
+fn write_requests(stations: [Station], rows: [Row], has_limits: Bool) {
+  header = if has_limits { limits_header } else { requests_header }
+  write_file("grid/requests.csv", header + model_plan.request_rows(stations, rows, has_limits))
+}
+
+fn all_at(rows: [Row], limit: Sixteenths?) -> List<Row> { rows.map(row => Row { ..row, limit }) }
+
+fn plan_command(limit: Sixteenths) -> Text {
+  "plan grid --limit {model_output.percent(16 * limit, true)}"
+}
+
+// Checks the plan without the column of limits, and then with it.
 fn check_plan(
   stations: [Station],
   drawn: Forecast,
@@ -953,14 +965,12 @@ fn check_plan(
   limit: Sixteenths,
   is_exact: Bool,
 ) {
-  write_file("grid/requests.csv", requests_header + model_plan.request_rows(stations, rows))
-  (lines, exit_code) = model_plan.answer(stations, drawn.peaks(), rows, 16 * limit, is_exact)
-  check_command(
-    "plan grid --limit {model_output.percent(16 * limit, true)}",
-    is_exact,
-    lines,
-    exit_code,
-  )
+  for has_limits in [false, true] {
+    write_requests(stations, rows, has_limits)
+    written = if has_limits { copy rows } else { all_at(rows, none) }
+    (lines, exit_code) = model_plan.answer(stations, drawn.peaks(), written, 16 * limit, is_exact)
+    check_command(plan_command(limit), is_exact, lines, exit_code)
+  }
 }
 
 test "plan prints what the model does" (
@@ -980,18 +990,42 @@ test "plan prints what the model does" (
 }
 
 // Drawn stations are often too weak to spare any, but these can spare one or two on most days.
-test "plan prints what the model does when requests compete for the same days" (
-  drawn: Forecast,
-  rows: [Row; 8],
-  limit: Sixteenths,
-) with scenarios {
-  stations = List.filled_by(4, at => Station {
+fn strong_stations() -> List<Station> {
+  List.filled_by(4, at => Station {
     partial_tens: 3,
     extra_tens: at,
     out_quarters: 1,
     partial_quarters: 1,
     outages: [(5 * at, 2), none],
   })
+}
 
+test "plan prints what the model does when requests compete for the same days" (
+  drawn: Forecast,
+  rows: [Row; 8],
+  limit: Sixteenths,
+) with scenarios {
+  stations = strong_stations()
   with_grid(stations, drawn.rows(), () => check_plan(stations, drawn, rows, limit, true))
+}
+
+test "blank limits change nothing, and one limit on every row works as --limit does" (
+  drawn: Forecast,
+  rows: [Row; 8],
+  limit: Sixteenths,
+  unused_limit: Sixteenths,
+) with scenarios {
+  stations = strong_stations()
+  with_grid(stations, drawn.rows(), () => {
+    write_requests(stations, rows, has_limits: false)
+    plain = run_command(plan_command(limit))
+    write_requests(stations, all_at(rows, none), has_limits: true)
+    expect run_command(plan_command(limit)) == plain
+
+    write_requests(stations, all_at(rows, limit), has_limits: true)
+    own = run_command(plan_command(unused_limit))
+    ending = " (limit {model_output.percent(16 * limit, true)})"
+    expect own.exit_code == plain.exit_code
+    expect lines_of(own.stdout)[3..11] == lines_of(plain.stdout)[3..11].map(line => line + ending)
+  })
 }

@@ -1,6 +1,6 @@
 // What plan should print, written from the ticket's words. It calls none of the program's code.
 import ./model { Station, date_of, risk_on }
-import ./model_output { day_lines, days_from, figure, percent, span }
+import ./model_output { Sixteenths, day_lines, days_from, figure, percent, span }
 
 type Days = Int where 1 <= it <= 6
 
@@ -8,9 +8,18 @@ type Days = Int where 1 <= it <= 6
 type AnyDay = Int where -1 <= it <= 28
 
 // One row of requests.csv. Its dates are put in order before they're used.
-pub data Row { position: u8, days: Days, dates: (AnyDay?, AnyDay?) }
+pub data Row { position: u8, days: Days, dates: (AnyDay?, AnyDay?), limit: Sixteenths? }
 
 fn Row.unit(self, stations: [Station]) -> Int { Int(@position) % stations.size }
+
+// In 256ths.
+fn Row.limit_or(self, usual: Int) -> Int {
+  if @limit is some(own) { 16 * own } else { usual }
+}
+
+fn Row.limit_cell(self) -> Text {
+  if @limit is some(own) { percent(16 * own, true) } else { "" }
+}
 
 fn Row.ordered_dates(self) -> (AnyDay?, AnyDay?) {
   if @dates is (some(first), some(last)) and last < first { (last, first) } else { @dates }
@@ -20,17 +29,24 @@ fn date_cell(day: AnyDay?) -> Text {
   if day is some(given) { "{date_of(given)}" } else { "" }
 }
 
-pub fn request_rows(stations: [Station], rows: [Row]) -> Text {
+pub fn request_rows(stations: [Station], rows: [Row], has_limits: Bool) -> Text {
   rows
     .map(row => {
       (earliest, latest) = row.ordered_dates()
-      "u{row.unit(stations)},{row.days},{date_cell(earliest)},{date_cell(latest)}\n"
+      last = if has_limits { ",{row.limit_cell()}" } else { "" }
+      "u{row.unit(stations)},{row.days},{date_cell(earliest)},{date_cell(latest)}{last}\n"
     })
     .join("")
 }
 
-// `taken` has the station and the day for each day of an approved window.
-data Grid { stations: List<Station>, peaks: List<Int?>, taken: List<(Int, Int)> = [] }
+// `taken` has the station and the day for each day of an approved window, and `promised` has the
+// day and that request's limit.
+data Grid {
+  stations: List<Station>,
+  peaks: List<Int?>,
+  taken: List<(Int, Int)> = [],
+  promised: List<(Int, Int)> = [],
+}
 
 fn Grid.is_out(self, at: Int, day: Int) -> Bool {
   @stations[at].is_away(day) or @taken.has((at, day))
@@ -59,8 +75,15 @@ fn Grid.rank(self, days: [Int]) -> (Int, Int, Int) {
   (@chances(days).sum(), days.sum(day => @risk(day).1), days[0])
 }
 
+// Each day and limit that a new window has to meet.
+fn Grid.conditions(self, days: [Int], limit: Int) -> List<(Int, Int)> {
+  days.map(day => (day, limit)) + @promised.filter(promise => days.has(promise.0))
+}
+
 fn Grid.need(self, days: [Int], limit: Int) -> Int {
-  days.map(day => model.need(@running(day), day, @peak(day), limit)).max()
+  @conditions(days, limit)
+      .map(((day, most)) => model.need(@running(day), day, @peak(day), most))
+      .max()
     else panic("a window has days")
 }
 
@@ -77,7 +100,10 @@ fn Grid.free_windows(self, row: Row) -> List<List<Int>> {
 
 fn Grid.best_window(self, row: Row, limit: Int) -> List<Int>? {
   at = row.unit(@stations)
-  permitted = @free_windows(row).filter(days => @with_out(at, days).worst(days) <= limit)
+  permitted = @free_windows(row).filter(days => {
+    @conditions(days, limit).all(((day, most)) => @with_out(at, days).risk(day).0 <= most)
+  })
+
   permitted.min_by(days => @with_out(at, days).rank(days))
 }
 
@@ -106,8 +132,12 @@ pub fn answer(
   before = Grid { stations, peaks }
   var after = copy before, windows = List<List<Int>?>()
   for row in rows {
-    window = after.best_window(row, limit)
-    if window is some(days) { after = after.with_out(row.unit(stations), days) }
+    window = after.best_window(row, row.limit_or(limit))
+    if window is some(days) {
+      after = after.with_out(row.unit(stations), days)
+      after.promised += days.map(day => (day, row.limit_or(limit)))
+    }
+
     windows.push(window)
   }
 
@@ -122,10 +152,11 @@ pub fn answer(
     rest = if windows[turn] is some(days) {
       "{after.window_cells(days, is_exact)} approved"
     } else {
-      after.refusal(row, limit, is_exact)
+      after.refusal(row, row.limit_or(limit), is_exact)
     }
 
-    lines.push("U{row.unit(stations)} {rest}")
+    ending = if row.limit is not none { " (limit {row.limit_cell()})" } else { "" }
+    lines.push("U{row.unit(stations)} {rest}{ending}")
   }
 
   forecast = days_from(0, peaks.size).filter(day => peaks[day] is not none)
