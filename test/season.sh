@@ -55,6 +55,23 @@ head -n 7 state/requests.csv > fewer/requests.csv
 check "the exit code for six rows" "$(run shorter plan fewer --limit $limit)" 1
 check "the first windows" "$(first_windows shorter)" "$(first_windows plan)"
 
+# The rows take three limits in turn. With all the approved windows as planned outages, request
+# permits each of them at its own limit.
+cp -r state mixed
+awk 'BEGIN { split("0.01 0.0001 1", limits) }
+  { print $0 "," (NR == 1 ? "limit_percent" : limits[1 + (NR + 1) % 3]) }' \
+  state/requests.csv > mixed/requests.csv
+check "the exit code for mixed limits" "$(run own plan mixed --limit $limit)" 1
+awk '$6 == "approved" { print $1, $2, $4, $8 }' own | tr -d ')' > windows
+check "limits with an approval" "$(cut -d ' ' -f 4 windows | sort -u | grep -c %)" 3
+while read -r unit first last own_limit; do
+  { cat state/outages.csv; awk -v unit="$unit" '$1 != unit { print $1 "," $2 "," $3 }' windows; } \
+    > mixed/outages.csv
+  length=$(awk -F, -v unit="$unit" '$1 == unit { print $2 }' state/requests.csv)
+  check "$unit at $own_limit" "$(run answer request mixed "$unit" --limit "$own_limit" \
+    --days "$length" --from "$first" --until "$last")" 0
+done < windows
+
 # Once the approved windows are planned outages, days gives the plan's total, and finds none of
 # their days over the limit.
 awk '/approved$/ { print $1 "," $2 "," $4 }' plan > approved
