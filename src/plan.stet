@@ -6,7 +6,7 @@ import ./forecast { Day, Need, Outlook, Peak, are_needs, is_true }
 import ./quantities { Percent }
 import ./refusal { Refusal, is_cheapest }
 import ./request { fits, is_free_window, meets_limit }
-import ./schedule { Entry, Schedule, Turn, stands }
+import ./schedule { Entry, Schedule, Turn, limit_among, stands }
 
 pub type Outcome = approved(Period) | refused(Refusal) | no_free_window
 
@@ -65,6 +65,15 @@ fn answers_for(finished: Schedule) -> List<Answer> {
   var needs = Map<Percent, List<Need>>()
   var answers = List<Answer>()
   for turn in finished.turns {
+    invariant every own, found in needs {
+      are_needs(
+        found,
+        finished.units,
+        finished.peaks,
+        limit_among(finished.turns, finished.limit, own),
+      )
+    }
+
     limit = finished.request_for(turn.entry).limit
     if turn.approved is none and not needs.has(limit.own) {
       needs[limit.own] = forecast.needs(finished.units, finished.peaks, limit)

@@ -27,12 +27,36 @@ pub data Turn { entry: Entry, approved: Period? }
 // A request may not take a day of an approved window over that window's limit, however high its own
 // is. `usual` is the limit of a row that gives none.
 pub fn limit_among(turns: [Turn], usual: Percent, own: Percent) -> Limit {
+  claim result.own == own and every date: Date {
+    is_lowest_limit(limit_on(result, date), date, turns, usual, own)
+  }
+
+  // Where the rows have one limit, it's just the request command's, however it was given.
+  claim if every turn in turns { (turn.entry.limit else usual) == own } { result == Limit { own } }
+
   caps = turns.filter_map(turn => {
     cap = Cap { period: try turn.approved, percent: turn.entry.limit else usual }
     if cap.percent < own { cap } else { none }
   })
 
   Limit { own, caps }
+}
+
+// `limit` is the lowest of `own` and the limits of the approved windows that include the date.
+pub spec fn is_lowest_limit(
+  limit: Percent,
+  date: Date,
+  turns: [Turn],
+  usual: Percent,
+  own: Percent,
+) -> Bool {
+  limit <= own
+    and (every turn in turns {
+      if takes_out(turn, turn.entry.at, date) { limit <= (turn.entry.limit else usual) }
+    })
+    and (limit == own or any turn in turns {
+      takes_out(turn, turn.entry.at, date) and limit == (turn.entry.limit else usual)
+    })
 }
 
 // `given` is the fleet as it was read, and `units` also has the approved windows as outages.
@@ -149,5 +173,18 @@ pub fn Schedule.add(edit self, entry: Entry) {
   }
 
   prove stands(turn, @units, @peaks, asked.limit)
+  spec earlier_turns = @turns
   @turns.push(turn)
+  prove every other in @turns {
+    stands(other, @units, @peaks, limit_among(@turns, @limit, other.entry.limit else @limit))
+  } by {
+    spec own = other.entry.limit else @limit
+    lower_limit_overturns_nothing(
+      other,
+      @units,
+      @peaks,
+      limit_among(earlier_turns, @limit, own),
+      limit_among(@turns, @limit, own),
+    )
+  }
 }

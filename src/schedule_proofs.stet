@@ -73,6 +73,35 @@ proof fn earlier_turn_stands(
   }
 }
 
+// A later approval may lower a day's limit for a request that was refused, which makes no window
+// safe.
+proof fn lower_limit_overturns_nothing(
+  turn: Turn,
+  units: [Unit],
+  peaks: [Peak],
+  high: Limit,
+  low: Limit,
+) {
+  require stands(turn, units, peaks, high), low.own == high.own
+  require every date: Date { limit_on(low, date) <= limit_on(high, date) }
+  claim stands(turn, units, peaks, low)
+
+  if turn.approved is not none { return }
+
+  at = turn.entry.at
+  prove every peak in peaks {
+    if meets_limit(units.without(at), peak, limit_on(low, peak.date)) {
+      meets_limit(units.without(at), peak, limit_on(high, peak.date))
+    }
+  }
+
+  prove every period: Period {
+    if is_safe(period, units[at], units.without(at), peaks, low) {
+      is_safe(period, units[at], units.without(at), peaks, high)
+    }
+  }
+}
+
 proof fn who_is_left(after: [Unit], before: [Unit], at: Int, period: Period, peaks: [Peak]) {
   require has_new_outage(after, before, at, period)
   claim every peak in peaks {
