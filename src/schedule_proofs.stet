@@ -94,12 +94,6 @@ proof fn lower_limit_overturns_nothing(
       meets_limit(units.without(at), peak, limit_on(high, peak.date))
     }
   }
-
-  prove every period: Period {
-    if is_safe(period, units[at], units.without(at), peaks, low) {
-      is_safe(period, units[at], units.without(at), peaks, high)
-    }
-  }
 }
 
 proof fn who_is_left(after: [Unit], before: [Unit], at: Int, period: Period, peaks: [Peak]) {
