@@ -69,13 +69,30 @@ List the requests in requests.csv, in order of priority:
 
     Expected days of shortfall: 0.35658655 before, 0.52547608 after, of 28
 
-Each row gets the window that `request --days` would approve if all earlier approvals were planned outages. An approval never moves, and a refused request takes nothing out. So **another order of rows may fit more requests.** Nothing is saved, and it exits with 1 if any request is refused.
+Each row gets the window that `request --days` would approve if all earlier approvals were planned outages, unless their limits differ, as below. An approval never moves, and a refused request takes nothing out. So **another order of rows may fit more requests.** Nothing is saved, and it exits with 1 if any request is refused.
 
 Every line describes the finished plan, with all the approved outages in place, even later ones.
 - A refused request is shown as if it alone were added. Its free windows are those within its dates where every day has a forecast and the unit isn't already out. A window needs the least extra power, certain and the same on each day, that would bring all its days within the limit, exact to the kilowatt.
 - The free window that needs least is shown, and a tie goes to the least risky. That ranking and "Worst day" have the unit out, and no extra power.
-- "Already over the limit" lists every forecast day that's over it, if there are any. No approved window includes one.
+- "Already over the limit" lists every forecast day that's over `--limit`, if there are any, even one in a window that was approved at a higher limit.
 - The last line has the total that `days` prints, without and with the approved outages.
+
+### A request's own limit
+requests.csv may have a column `limit_percent`. A filled cell is that request's limit, in place of `--limit`, and is written the same way. It may be higher or lower, and 0 isn't a blank. `--limit` is still required.
+
+    unit,days,earliest_day,latest_day,limit_percent
+    Surajgarh 3,10,,,
+    Nadipur 1,5,2027-07-12,,30
+    Neelgiri Hydro 1,3,,2027-07-25,2.50%
+
+With those requests, the same command lists:
+
+    Unit              Window                     Worst day  Verdict
+    Surajgarh 3       2027-07-18 to 2027-07-27   1.917821%  approved
+    Nadipur 1         2027-07-13 to 2027-07-17  10.643425%  approved (limit 30%)
+    Neelgiri Hydro 1  2027-07-23 to 2027-07-25   7.621040%  refused: needs 91.5 MW more (limit 2.5%)
+
+Priority is still the order of the rows, and **an approved window stays within its own limit.** So on each day, a request is held to the lowest of its own limit and those of the approved windows that include the day. Nadipur 1 may go up to 30%, but only to 4% while Surajgarh 3 is out. A refusal's megawatts go by the same rule, with all of the finished plan's windows. So a request may be refused although its "Worst day" is within its own limit.
 
 ## The files
 The folder holds these CSV files, as in [example/](example), whose stations are made up.
@@ -85,7 +102,7 @@ The folder holds these CSV files, as in [example/](example), whose stations are 
 | units.csv | `unit`, `capacity_mw`, `partial_mw`, `full_percent`, `partial_percent`, `out_percent` | `partial_mw` is what the unit gives when it runs partly. The three chances have to total exactly 100. |
 | outages.csv | `unit`, `first_day`, `last_day` | Both days are included. With no outages, leave just the header. |
 | peaks.csv | `date`, `peak_mw` | One row for each day. |
-| requests.csv | `unit`, `days`, `earliest_day`, `latest_day` | Only `plan` reads it. The dates work like `--from` and `--until`, and either may be blank. It may repeat a unit, or have no rows. |
+| requests.csv | `unit`, `days`, `earliest_day`, `latest_day`, and optionally `limit_percent` | Only `plan` reads it. The dates work like `--from` and `--until`, and either may be blank. It may repeat a unit, or have no rows. |
 
 Dates are written as 2027-07-05. Megawatts may have 3 decimal places, and percentages 16.
 
@@ -97,11 +114,11 @@ Digits are 0 to 9. Spaces and quotes around a cell make no difference, and a col
 
     shortfall: peaks.csv: line 2: peak_mw may be split at a comma; remove the comma, or move the unused column away from peak_mw
 
-The rule doesn't catch `950,700`, `85,60`, `12,1000`, `12.0,410` or a lakh written as `1,00,000`. If such a row has as many cells as the header, its peak is whichever part is under `peak_mw`. Nor does it apply to units.csv, where a unit's number often stands beside its capacity, so a capacity typed as `1,200` beside an unused column may be read as 1 or 200.
+The rule doesn't catch `950,700`, `85,60`, `12,1000`, `12.0,410` or a lakh written as `1,00,000`. If such a row has as many cells as the header, its peak is whichever part is under `peak_mw`. Nor does it apply to units.csv, where a unit's number often stands beside its capacity, so a capacity typed as `1,200` beside an unused column may be read as 1 or 200. In requests.csv, a limit typed as `0,5` may likewise be read as 0 or 5.
 
 A table has a row for each total that could be available, so finer megawatts cost more. On four cores, `days` or `request` for a year, 200 units and 35 GW takes about a second and 80 MB in whole megawatts. In tenths it takes about 11 seconds and 600 MB, and each further decimal place may cost ten times as much again. A few units are enough to do that: with just four of the 200 ending in .75, .3, .125 and .06, it takes about 12 seconds and 750 MB. `capacity`, and a plan that has a refusal, need wider tables and cost more. Rounding `capacity_mw` and `partial_mw` down to whole megawatts avoids the cost, and can only overstate a risk.
 
-A plan of 35 requests for 70 units, each free to fall anywhere in a year, takes about 7 seconds for 13 GW and 16 seconds for 30 GW, in whole megawatts. It takes twice as long if most are refused.
+A plan of 35 requests for 70 units, each free to fall anywhere in a year, takes about 7 seconds for 13 GW and 16 seconds for 30 GW, in whole megawatts. It takes twice as long if most are refused. Each different limit among the refused requests adds nearly a second for 13 GW.
 
 ## What's proved
 These hold for any units, outages and peaks, once they've been read, and whatever order the peaks are in. src/meaning.stet defines the true figures, by trying each unit in each of its states.
@@ -123,9 +140,10 @@ These hold for any units, outages and peaks, once they've been read, and whateve
 
 **A plan**
 - The requests take their turns in order. Each gets just what a request in days would with the earlier approvals in place, so it's refused only if no window is permitted. A turn changes no earlier one.
+- On each day, a request is held to just the lowest of its own limit and those of the approved windows that include the day. If all the rows have one limit, each is held to just that, whether it came from its cell or from `--limit`.
 - In the finished plan, a unit is out for just its planned outages and its approved windows.
-- With the whole plan in place, every day of every approved window has a forecast and is within the limit. Each window has its requested length, lies within its dates, and overlaps no other outage of its unit.
-- A refusal shows a free window, unless there's none. The power that it names is more than zero, and is enough for that window. A kilowatt less is enough for none of its free windows, and none that needs as little ranks above it.
+- With the whole plan in place, every day of every approved window has a forecast and is within that request's limit. Each window has its requested length, lies within its dates, and overlaps no other outage of its unit.
+- A refusal shows a free window, unless there's none. The power that it names is more than zero, and is enough for that window, by the limit that it's held to on each day. A kilowatt less is enough for none of its free windows, and none that needs as little ranks above it.
 - "Worst day" is the highest of the window's true chances in the finished plan, with the unit out.
 
 **A week's tables**
@@ -141,7 +159,8 @@ Apart from the rule on commas, the proofs begin with the values that were read, 
 
 - Reading the files and the command line, which names count as the same, and the exit codes. So it isn't proved that every row is read, or that an outage goes to the right unit. Besides that rule, it's proved only that no two units have the same name, that a name finds its own unit, that reading the outages leaves each unit's name and figures alone, that the peaks come out in date order with no day twice, and that a unit's odds equal its three percentages.
 - Passing the right units, days and options from one proved step to the next.
+- That a column of blank limits changes nothing that's printed, and that one limit on every row prints the same windows, worst days and megawatts as `--limit`.
 - The layout: the headings, the order of the lines and columns, the dates, megawatts and words, and the signs `%` and `<`. That includes how `days` groups its days, which days a plan lists as over the limit, and the last line of each.
 - That it doesn't crash. Indexes, the sizes of numbers, that no risk is negative, and that a table that's been shortened for speed still covers the peaks that it's used for are checked as it runs.
 
-The tests run all four commands on generated files and options, and compare every word and the exit code with a slow model's. Those grids have up to five units, in round figures. Other generated cases read a unit to its last decimal place, type a peak with a comma under columns in any order, and read back figures whose denominators have over 100 digits. test/state_year.sh runs the built program on a year for 200 units. test/season.sh plans 35 requests for 70 units, and checks the plan with `days` and `request`.
+The tests run all four commands on generated files and options, and compare every word and the exit code with a slow model's. Those grids have up to five units, in round figures. Other generated cases read a unit to its last decimal place, type a peak with a comma under columns in any order, and read back figures whose denominators have over 100 digits. test/state_year.sh runs the built program on a year for 200 units. test/season.sh plans 35 requests for 70 units, with one limit and with three, and checks the plans with `days` and `request`.

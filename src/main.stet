@@ -35,7 +35,7 @@ data Terms {
 }
 
 data PlanTerms {
-  limit: Text,  // the highest shortfall chance to allow on any day, in percent
+  limit: Text,  // the highest daily shortfall chance, in percent, for a row with no limit_percent
 }
 
 Options is cli.Cli { command as "COMMAND" }

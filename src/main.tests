@@ -844,6 +844,19 @@ test "the README's plan" with scenarios {
   })
 }
 
+test "the README's plan in which requests have their own limits" with scenarios {
+  rows = "Surajgarh 3,10,,,\nNadipur 1,5,2027-07-12,,30\nNeelgiri Hydro 1,3,,2027-07-25,2.50%\n"
+  scenarios.run(main, autostart: false, () => {
+    for (name, contents) in example { write_file("example/{name}", contents) }
+    write_file("example/requests.csv", limits_header + rows)
+    expect lines_of(run_command("plan example --limit 4%").stdout)[3..6] == [
+      "Surajgarh 3 2027-07-18 to 2027-07-27 1.917821% approved",
+      "Nadipur 1 2027-07-13 to 2027-07-17 10.643425% approved (limit 30%)",
+      "Neelgiri Hydro 1 2027-07-23 to 2027-07-25 7.621040% refused: needs 91.5 MW more (limit 2.5%)",
+    ]
+  })
+}
+
 fn with_grid(stations: [Station], peak_rows: Str, scene: fn()) {
   scenarios.run(main, autostart: false, () => {
     write_file("grid/units.csv", units_header + model.unit_rows(stations))
