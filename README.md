@@ -121,10 +121,11 @@ A table has a row for each total that could be available, so finer megawatts cos
 A plan of 35 requests for 70 units, each free to fall anywhere in a year, takes about 7 seconds for 13 GW and 16 seconds for 30 GW, in whole megawatts. It takes twice as long if most are refused. Each different limit among the refused requests adds nearly a second for 13 GW.
 
 ## What's proved
-These hold for any units, outages and peaks, once they've been read, and whatever order the peaks are in. src/meaning.stet defines the true figures, by trying each unit in each of its states.
+These hold for any units, outages, peaks, requests and limits, as the program read them. Reading them and laying out the answer are [only tested](#whats-only-tested). A "true" figure is the one that comes from trying each unit in each of its states, as src/meaning.stet does. That assumes that units fail independently, and that each peak is certain.
 
-**Split peaks**
-- Once peaks.csv has been cut into rows and trimmed cells, no peak is taken from it if any row meets the rule on commas, whatever the order of its columns. The check for that rule picks out no other row. Cutting up the file, the message and the exit code are only tested.
+**The files**
+- No two units that were read have the same name, and the peaks come out in date order with no day twice. Reading the outages changes no unit's name or figures.
+- Once peaks.csv has been cut into rows and trimmed cells, no peak is taken from it if any row meets the rule on commas, whatever the order of its columns. No other row is taken for a split peak.
 
 **The risks**
 - Every capacity table totals exactly one.
@@ -139,11 +140,13 @@ These hold for any units, outages and peaks, once they've been read, and whateve
 - Unless the limit is 100%, no window is permitted in which a peak is above the capacity that's left in service.
 
 **A plan**
-- The requests take their turns in order. Each gets just what a request in days would with the earlier approvals in place, so it's refused only if no window is permitted. A turn changes no earlier one.
-- On each day, a request is held to just the lowest of its own limit and those of the approved windows that include the day. If all the rows have one limit, each is held to just that, whether it came from its cell or from `--limit`.
+- On each day, a request is held to the lowest of its own limit and those of the approved windows that include the day. So if all the rows have the same limit, from their cells or from `--limit`, each is held to just that.
+- The requests take their turns in order. Each gets the least risky window that's permitted by those daily limits, with the earlier approvals in place, and is refused only if there's none. So where limits differ, a plan may refuse what `request` would approve.
+- A later turn never changes whether or when an earlier request is approved.
 - In the finished plan, a unit is out for just its planned outages and its approved windows.
 - With the whole plan in place, every day of every approved window has a forecast and is within that request's limit. Each window has its requested length, lies within its dates, and overlaps no other outage of its unit.
-- A refusal shows a free window, unless there's none. The power that it names is more than zero, and is enough for that window, by the limit that it's held to on each day. A kilowatt less is enough for none of its free windows, and none that needs as little ranks above it.
+- A refusal shows the free window that needs the least extra power, if any is free. A tie goes to the least risky.
+- The power that it names is more than zero, and brings that window within its daily limits. A kilowatt less is enough for none of its free windows. That's for adding this one request to the finished plan, so buying the power and planning again may still not get it approved.
 - "Worst day" is the highest of the window's true chances in the finished plan, with the unit out.
 
 **A week's tables**
@@ -155,10 +158,10 @@ These hold for any units, outages and peaks, once they've been read, and whateve
 - A day's line has that day's figures. A window's line has the chance on its worst day and the sum of its days' chances, or no figures if a day has no forecast.
 
 ## What's only tested
-Apart from the rule on commas, the proofs begin with the values that were read, and end with the text of each figure.
+Apart from those few rules on the files, the proofs begin with the values that were read, and end with the text of each figure.
 
-- Reading the files and the command line, which names count as the same, and the exit codes. So it isn't proved that every row is read, or that an outage goes to the right unit. Besides that rule, it's proved only that no two units have the same name, that a name finds its own unit, that reading the outages leaves each unit's name and figures alone, that the peaks come out in date order with no day twice, and that a unit's odds equal its three percentages.
-- Passing the right units, days and options from one proved step to the next.
+- Reading the files and the command line, which names count as the same, and the exit codes. So it isn't proved that every row is read, that a figure comes from the right column, or that an outage or a request goes to the right unit. A misspelled `limit_percent` heading makes an unused column, so check that each verdict ends with the limit that you gave.
+- Passing the right units, days and options from one proved step to the next, such as giving an approval's "Worst day" the finished plan's risks.
 - That a column of blank limits changes nothing that's printed, and that one limit on every row prints the same windows, worst days and megawatts as `--limit`.
 - The layout: the headings, the order of the lines and columns, the dates, megawatts and words, and the signs `%` and `<`. That includes how `days` groups its days, which days a plan lists as over the limit, and the last line of each.
 - That it doesn't crash. Indexes, the sizes of numbers, that no risk is negative, and that a table that's been shortened for speed still covers the peaks that it's used for are checked as it runs.
