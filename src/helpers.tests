@@ -12,6 +12,11 @@ pub const peaks_header = "date,peak_mw\n"
 pub const split_message =
   "peak_mw may be split at a comma; remove the comma, or move the unused column away from peak_mw"
 
+pub fn tenth_message(low_line: Int, low: Str, high_line: Int, high: Str) -> Text {
+  "line {low_line}: {low} MW is a tenth or less of the highest peak, {high} MW on line {high_line}; "
+    + "either may be wrong"
+}
+
 pub fn date(text: Str) -> Date { Date.read(text) else panic("the test has a bad date") }
 
 pub fn units_of(stations: [Station]) -> List<Unit> {

@@ -2,7 +2,8 @@
 // hand.
 import server/scenarios { CommandResult, run_command, write_file }
 import ./helpers {
-  limits_header, outages_header, peaks_header, requests_header, split_message, units_header,
+  limits_header, outages_header, peaks_header, requests_header, split_message, tenth_message,
+  units_header,
 }
 import ./model { DayIndex, Forecast, Station, date_of }
 import ./model_output { Asked, Sixteenths, lines_of }
@@ -854,6 +855,49 @@ test "the README's plan in which requests have their own limits" with scenarios 
       "Nadipur 1 2027-07-13 to 2027-07-17 10.643425% approved (limit 30%)",
       "Neelgiri Hydro 1 2027-07-23 to 2027-07-25 7.621040% refused: needs 91.5 MW more (limit 2.5%)",
     ]
+  })
+}
+
+fn with_example(scene: fn()) {
+  scenarios.run(main, autostart: false, () => {
+    for (name, contents) in example { write_file("grid/{name}", contents) }
+    scene()
+  })
+}
+
+fn example_text(name: Str) -> Text {
+  scenarios.read_file("grid/{name}") else panic("the example has it")
+}
+
+// Every command that reads the file has to print just this error. The grid has to have `unit`.
+fn check_file_is_refused(name: Str, message: Str, unit: Str = "Nadipur 1") {
+  var commands: List<Text> = ["plan grid --limit 4"]
+  if name != "requests.csv" {
+    commands.append(["days grid", "request grid \"{unit}\" --limit 1 --days 1"])
+    if name != "peaks.csv" { commands.push("capacity grid 2027-07-05") }
+  }
+
+  for command in commands { expect run_command(command) == refused("{name}: {message}") }
+}
+
+test "a peak of 0, or one in gigawatts, can't attract an outage" with scenarios {
+  with_example(() => {
+    expect run_command(`request grid "Nadipur 1" --limit 1 --days 1`).exit_code == 1
+    (typed, shown) = each(("0", "0"), ("1.450", "1.45"))
+    write_file("grid/peaks.csv", example_text("peaks.csv").replace(",1450", ",{typed}"))
+    check_file_is_refused("peaks.csv", tenth_message(4, shown, 5, "1440"))
+    expect run_command("capacity grid 2027-07-05").exit_code == 0
+  })
+}
+
+test "a peak that's far too low is refused, even outside the dates asked for" with scenarios {
+  requests = requests_header + "C,1,2027-07-06,2027-07-06\n"
+  with_own_limits([300, 0], requests, () => {
+    check_file_is_refused("peaks.csv", tenth_message(3, "0", 2, "300"), "A")
+    write_file("grid/peaks.csv", peaks_header + "2027-07-05,45\n2027-07-06,200\n2027-07-07,450\n")
+    for command in ["plan grid --limit 9", "request grid C --limit 9 --days 1 --from 2027-07-06"] {
+      expect run_command(command) == refused("peaks.csv: {tenth_message(2, "45", 4, "450")}")
+    }
   })
 }
 
