@@ -86,6 +86,13 @@ pub fn read_peaks(text: Str) -> List<Peak> {
     result.size > 0 and every i in 1..result.size { result[i - 1].date < result[i].date }
   }
 
+  // No day looks safe because its peak is 0, or is out of scale with another day's.
+  claim if succeeds {
+    every peak in result {
+      peak.demand > 0 and every other in result { 10 * peak.demand > other.demand }
+    }
+  }
+
   // No peaks are returned if any row meets the rule on a split peak.
   claim if succeeds {
     every line in read_lines(text, peak_columns) {

@@ -1,6 +1,7 @@
 import random
 import ./helpers {
-  date, limits_header, outages_header, peaks_header, requests_header, split_message, units_header,
+  date, limits_header, outages_header, peaks_header, requests_header, split_message, tenth_message,
+  units_header,
 }
 
 fn units_mistake(rows: Str) -> Text {
@@ -131,6 +132,51 @@ test "peaks may come in any order, but a day may have only one" {
   }
 
   expect read_peaks(peaks_header) fails Mistake { message: "there are no days" }
+}
+
+// These lie on either side of a tenth of each other, and include the least and the most there are.
+table Demand    | megawatts: Str         | kilowatts: Int {
+  zero          | "0"                    | 0
+  least         | "0.001"                | 1
+  nine_times    | "0.009"                | 9
+  tenth         | "45"                   | 45_000
+  over_a_tenth  | "45.001"               | 45_001
+  just_under    | "449.999"              | 449_999
+  usual         | "450"                  | 450_000
+  just_over     | "450.009"              | 450_009
+  tenth_of_most | "922337203685477.58"   | 922_337_203_685_477_580
+  near_most     | "922337203685477.581"  | 922_337_203_685_477_581
+  most          | "9223372036854775.807" | 9_223_372_036_854_775_807
+}
+
+// The dates run backwards, so that the first line isn't the first day.
+test "just the files with a peak of a tenth of the highest or less are refused, in any order" {
+  demands = [each(Demand.all), each(Demand.all), each(Demand.all)]
+  is_date_first = each(true, false)
+  var text = Text(if is_date_first { "date,peak_mw\n" } else { "peak_mw,date\n" })
+  for at, demand in demands {
+    cells = [Text("2027-03-0{9 - at}"), demand.megawatts]
+    text.add("\n{if is_date_first { cells.join(",") } else { cells.reversed().join(",") }}\n")
+  }
+
+  high = demands.find_where(one => demands.all(other => other.kilowatts <= one.kilowatts))
+    else panic("one is the highest")
+  if demands.find_where(one => 10 * i128(one.kilowatts) <= demands[high].kilowatts) is some(low) {
+    expect peaks_mistake(text)
+      == tenth_message(3 + 2 * low, demands[low].megawatts, 3 + 2 * high, demands[high].megawatts)
+  } else {
+    expect read_peaks(text).map(peak => Int(peak.demand))
+      == demands.reversed().map(demand => demand.kilowatts)
+  }
+}
+
+test "any other mistake in the peaks is reported before one that's too low" {
+  text = "date,peak_mw,remarks\n2027-03-01,0,\n2027-03-02,450,\n"
+  expect peaks_mistake(text + "2027-03-03,1,410") == "line 4: {split_message}"
+  expect peaks_mistake(text + "2027-03-02,450,") == "line 4: 2027-03-02 is listed twice"
+  expect peaks_mistake(text + "soon,450,") == "line 4: date has to be a date, such as 2027-03-31"
+  expect peaks_mistake(text + "2027-03-03,450")
+    == "line 4: a row has a different number of cells than the header"
 }
 
 test "a damaged file is read or refused, and never crashes" (position: u8, byte: Ascii?) {
