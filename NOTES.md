@@ -19,6 +19,7 @@ None.
 13. The megawatts named for a refusal are enough for that window, and a kilowatt less is enough for none of its free windows.
 14. A blank `limit_percent` cell is the same as having no such column.
 15. Giving every row the same limit yields the same windows, worst days and megawatts as giving that limit by `--limit`.
+16. No risk is printed, and no outage is approved, from a file that's refused by the rules under "Slips that are refused" in README.md, whatever the order of its rows and columns.
 
 ## Other rules
 - Units fail independently of each other, and a forecast peak is taken as certain.

@@ -116,6 +116,12 @@ Digits are 0 to 9. Spaces and quotes around a cell make no difference, and a col
 
 The rule doesn't catch `950,700`, `85,60`, `12,1000`, `12.0,410` or a lakh written as `1,00,000`. If such a row has as many cells as the header, its peak is whichever part is under `peak_mw`. Nor does it apply to units.csv, where a unit's number often stands beside its capacity, so a capacity typed as `1,200` beside an unused column may be read as 1 or 200. In requests.csv, a limit typed as `0,5` may likewise be read as 0 or 5.
 
+### Slips that are refused
+Each command that reads such a file prints only an error that names the file and the line, and exits with 2. The rules are simple, and can't catch every slip.
+
+**A peak that's far too low** would attract the outage. So peaks.csv is refused if any peak is a tenth of the file's highest peak or less, even outside the dates asked for. 0 is always refused, so leave out a day whose peak isn't known. Beside 450, 45 is refused and 45.001 isn't. The error names the first such line and the first line with the highest peak, since either may be wrong. Any other mistake in peaks.csv is reported first. The rule misses a wrong peak that's above a tenth, such as 450 for 1450, and a file whose peaks are all too low, as when all are in gigawatts.
+
+### Time and memory
 A table has a row for each total that could be available, so finer megawatts cost more. On four cores, `days` or `request` for a year, 200 units and 35 GW takes about a second and 80 MB in whole megawatts. In tenths it takes about 11 seconds and 600 MB, and each further decimal place may cost ten times as much again. A few units are enough to do that: with just four of the 200 ending in .75, .3, .125 and .06, it takes about 12 seconds and 750 MB. `capacity`, and a plan that has a refusal, need wider tables and cost more. Rounding `capacity_mw` and `partial_mw` down to whole megawatts avoids the cost, and can only overstate a risk.
 
 A plan of 35 requests for 70 units, each free to fall anywhere in a year, takes about 7 seconds for 13 GW and 16 seconds for 30 GW, in whole megawatts. It takes twice as long if most are refused. Each different limit among the refused requests adds nearly a second for 13 GW.

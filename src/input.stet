@@ -5,7 +5,9 @@ import time { Date }
 import unicode
 import ./fleet { Period, Unit, calendar, find_unit, name_key }
 import ./forecast { Peak }
-import ./quantities { Kilowatts, Percent, percent_text, read_megawatts, read_percent }
+import ./quantities {
+  Kilowatts, Percent, megawatts_text, percent_text, read_megawatts, read_percent,
+}
 import ./request { Count }
 import ./schedule { Entry }
 import ./supply { Odds, Supply }
@@ -100,8 +102,9 @@ pub fn read_peaks(text: Str) -> List<Peak> {
     }
   }
 
+  lines = read_lines(text, peak_columns)
   var peaks = List<Peak>(), seen = Set<Date>()
-  for line in read_lines(text, peak_columns) {
+  for line in lines {
     invariant every peak in peaks { seen.has(peak.date) }
     invariant peaks.all_distinct(peak => peak.date)
 
@@ -118,7 +121,23 @@ pub fn read_peaks(text: Str) -> List<Peak> {
   }
 
   if peaks.is_empty() { fail Mistake { message: "there are no days" } }
+  refuse_low_peak(peaks, lines)
   peaks.sorted_by(peak => peak.date)
+}
+
+// A peak that's typed as 0, or in gigawatts, would make its day look the safest for an outage.
+fn refuse_low_peak(peaks: [Peak], lines: [Line]) {
+  require peaks.size == lines.size
+  claim fails == any low in peaks {
+    any high in peaks { 10 * low.demand <= high.demand }
+  }
+
+  high = peaks.find_max_by(peak => peak.demand) else return
+  low = peaks.find_where(peak => peak.demand <= peaks[high].demand / 10) else return
+  fail lines[low].mistake(
+    "{megawatts_text(peaks[low].demand)} MW is a tenth or less of the highest peak, "
+      + "{megawatts_text(peaks[high].demand)} MW on line {lines[high].number}; either may be wrong"
+  )
 }
 
 // The owner's rule, for the comma that comes before one cell.

@@ -123,8 +123,8 @@ test "any other limit is refused, and so is a second column of them" {
 }
 
 test "peaks may come in any order, but a day may have only one" {
-  expect read_peaks(peaks_header + "2027-03-09,10.5\n2027-03-01,0\n") == [
-    Peak { date: date("2027-03-01"), demand: 0 },
+  expect read_peaks(peaks_header + "2027-03-09,10.5\n2027-03-01,2\n") == [
+    Peak { date: date("2027-03-01"), demand: 2000 },
     Peak { date: date("2027-03-09"), demand: 10_500 },
   ]
   expect read_peaks(peaks_header + "2027-03-01,10\n2027-03-01,10\n") fails Mistake {

@@ -83,7 +83,7 @@ test "the largest capacity that can be entered has its true chance" with scenari
 
 test "days prints each day's risk, from the table that's in force" with scenarios {
   with_tool(() => {
-    peaks = "2027-03-06,100\n2027-03-07,100.001\n2027-03-12,151\n2027-03-13,50\n2027-03-15,0\n"
+    peaks = "2027-03-06,100\n2027-03-07,100.001\n2027-03-12,151\n2027-03-13,50\n2027-03-15,20\n"
     write_file("grid/peaks.csv", peaks_header + peaks)
     expect run_command("days grid") == CommandResult {
       stdout: """
@@ -102,9 +102,9 @@ test "days prints each day's risk, from the table that's in force" with scenario
 
         2027-03-15, under maintenance: none
         Date        Peak MW  Shortfall chance  Expected missing MW
-        2027-03-15        0         0.000000%                0.000
+        2027-03-15       20         0.080000%                0.016
 
-        Expected days of shortfall: 1.17920000 of 5
+        Expected days of shortfall: 1.18000000 of 5
 
         """,
     }
@@ -114,7 +114,7 @@ test "days prints each day's risk, from the table that's in force" with scenario
 test "a heading of days doesn't span an outage on days that have no forecast" with scenarios {
   with_tool(() => {
     write_file("grid/outages.csv", outages_header + "Coal,2027-03-02,2027-03-02\n")
-    write_file("grid/peaks.csv", peaks_header + "2027-03-01,0\n2027-03-03,0\n2027-03-05,0\n")
+    write_file("grid/peaks.csv", peaks_header + "2027-03-01,9\n2027-03-03,9\n2027-03-05,9\n")
     expect run_command("days grid").stdout.lines().filter(line => line.contains("maintenance")) == [
       "2027-03-01, under maintenance: none",
       "2027-03-03 to 2027-03-05, under maintenance: none",
@@ -299,18 +299,34 @@ test "other numbers beside a peak are ignored" with scenarios {
     2027-07-10,12,"1,410"
     """
   with_peaks(peaks, () => {
+    expect run_command("days grid") == refused("peaks.csv: {tenth_message(3, "85", 6, "1410")}")
+
+    // The low peaks and the high ones can each be read without the others.
+    [header, a, b, c, d, e, f] = peaks.lines() else panic("there are six rows")
+    write_file("grid/peaks.csv", [header, b, c, d, f].join("\n"))
     expect run_command("days grid") == CommandResult {
       stdout: """
-        2027-07-05 to 2027-07-10, under maintenance: none
+        2027-07-06 to 2027-07-10, under maintenance: none
         Date        Peak MW  Shortfall chance  Expected missing MW
-        2027-07-05      950         8.200000%               15.500
         2027-07-06       85         0.160000%                0.136
         2027-07-07       12         0.160000%                0.020
         2027-07-08       12         0.160000%                0.020
-        2027-07-09     1410        19.000000%               75.900
         2027-07-10       12         0.160000%                0.020
 
-        Expected days of shortfall: 0.27840000 of 6
+        Expected days of shortfall: 0.00640000 of 4
+
+        """,
+    }
+
+    write_file("grid/peaks.csv", [header, a, e].join("\n"))
+    expect run_command("days grid") == CommandResult {
+      stdout: """
+        2027-07-05 to 2027-07-09, under maintenance: none
+        Date        Peak MW  Shortfall chance  Expected missing MW
+        2027-07-05      950         8.200000%               15.500
+        2027-07-09     1410        19.000000%               75.900
+
+        Expected days of shortfall: 0.27200000 of 2
 
         """,
     }

@@ -94,9 +94,11 @@ pub data Forecast {
   is_reversed: Bool,
 }
 
-// The megawatts for each day from day 0, or none for a gap.
+// The megawatts for each day from day 0, or none for a gap. A peak of a tenth of the highest or
+// less would be refused, so it's raised to the first multiple of 5 that isn't.
 pub fn Forecast.peaks(self) -> List<Int?> {
-  List.filled_by(28, day => if @gaps.has(day) { none } else { 5 * @fives[day] })
+  least = (@fives.max() else panic("there are 28")) / 10 + 1
+  List.filled_by(28, day => if @gaps.has(day) { none } else { 5 * max(@fives[day], least) })
 }
 
 // The rows of peaks.csv.
