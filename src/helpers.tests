@@ -17,6 +17,10 @@ pub fn tenth_message(low_line: Int, low: Str, high_line: Int, high: Str) -> Text
     + "either may be wrong"
 }
 
+pub fn limit_message(heading: Str) -> Text {
+  "the heading \"{heading}\" may be meant as limit_percent; no other may contain \"limit\""
+}
+
 pub fn date(text: Str) -> Date { Date.read(text) else panic("the test has a bad date") }
 
 pub fn units_of(stations: [Station]) -> List<Unit> {

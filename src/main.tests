@@ -2,8 +2,8 @@
 // hand.
 import server/scenarios { CommandResult, run_command, write_file }
 import ./helpers {
-  limits_header, outages_header, peaks_header, requests_header, split_message, tenth_message,
-  units_header,
+  limit_message, limits_header, outages_header, peaks_header, requests_header, split_message,
+  tenth_message, units_header,
 }
 import ./model { DayIndex, Forecast, Station, date_of }
 import ./model_output { Asked, Sixteenths, lines_of }
@@ -914,6 +914,19 @@ test "a peak that's far too low is refused, even outside the dates asked for" wi
     for command in ["plan grid --limit 9", "request grid C --limit 9 --days 1 --from 2027-07-06"] {
       expect run_command(command) == refused("peaks.csv: {tenth_message(2, "45", 4, "450")}")
     }
+  })
+}
+
+test "a misspelled heading can't drop a request's limit" with scenarios {
+  with_example(() => {
+    row = "Surajgarh 3,10,,,1\n"
+    write_file("grid/requests.csv", limits_header + row)
+    expect run_command("plan grid --limit 4").exit_code == 1
+
+    heading = each("limit percent", "Limit %", "risk_limit", "Risk Limit %")
+    write_file("grid/requests.csv", limits_header.replace("limit_percent", heading) + row)
+    check_file_is_refused("requests.csv", "line 1: {limit_message(heading)}")
+    expect run_command("days grid").exit_code == 0
   })
 }
 
