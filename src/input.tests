@@ -1,7 +1,7 @@
 import random
 import ./helpers {
-  date, limits_header, outages_header, peaks_header, requests_header, split_message, tenth_message,
-  units_header,
+  date, limit_message, limits_header, outages_header, peaks_header, requests_header, split_message,
+  tenth_message, units_header,
 }
 
 fn units_mistake(rows: Str) -> Text {
@@ -120,6 +120,72 @@ test "any other limit is refused, and so is a second column of them" {
   expect read_requests(koradi(), "Limit_Percent,{limits_header}") fails Mistake {
     message: "line 1: two columns have the same name",
   }
+}
+
+fn mistake_in<T: Owned>(text: Str, parse: fn(Str) -> T fails Mistake) -> Text {
+  _ = parse(text) catch e { return e.message }
+  "accepted"
+}
+
+// Adds a column, with the same cell in each row.
+fn with_column(text: Str, heading: Str, cell: Str, position: Int) -> Text {
+  var wider = ""
+  for at, line in text.lines() {
+    var cells = line.split(',').list()
+    cells.insert(position % (cells.size + 1), if at == 0 { heading } else { cell })
+    wider.add("{cells.join(",")}\n")
+  }
+
+  wider
+}
+
+// What might be typed before or after "limit" in a heading.
+table Affix | typed: Str {
+  nothing   | ""
+  percent   | "_percent"
+  capitals  | "_PERCENT"
+  spaced    | " percent"
+  sign      | " %"
+  risk      | "risk_"
+  plural    | "s"
+  unseen    | "_percent\u{200b}"
+  hindi     | "सीमा "
+  wrapped   | "\n(%)\n."
+}
+
+test "a column that's headed as a limit is never ignored" (
+  affixes: (Affix, Affix),
+  capitals: [Bool; 5],
+  position: u8,
+  is_blank: Bool,
+  has_limits: Bool,
+) {
+  word = List.filled_by(5, at => (if capitals[at] { "LIMIT" } else { "limit" })[at..at + 1])
+  heading = "{affixes.0.typed}{word.join("")}{affixes.1.typed}"
+  plain = if has_limits { "{limits_header}Koradi 8,1,,,9" } else { "{requests_header}Koradi 8,1,," }
+  text = "\n" + with_column(plain, "\" {heading} \"", if is_blank { "" } else { "1" }, position)
+
+  if affixes is not (:nothing, :percent | :capitals) {
+    expect mistake_in(text, all => read_requests(koradi(), all))
+      == "line 2: {limit_message(heading.trim())}"
+  } else if has_limits {
+    expect read_requests(koradi(), text) fails Mistake {
+      message: "line 2: two columns have the same name",
+    }
+  } else {
+    expect read_requests(koradi(), text)[0].limit == if is_blank { none } else { Percent(1) }
+  }
+}
+
+test "the other files may have a heading with limit in it" {
+  (heading, position) = (each("import limit", "Limit %", "limit_percent"), each(0..3))
+  units = units_header + "Koradi 8,660,400,90,6,4\n"
+  expect read_units(with_column(units, heading, "none", position)) == koradi()
+  outages = outages_header + "Koradi 8,2027-03-01,2027-03-02\n"
+  expect with_outages(koradi(), with_column(outages, heading, "none", position))
+    == with_outages(koradi(), outages)
+  peaks = peaks_header + "2027-03-01,450\n"
+  expect read_peaks(with_column(peaks, heading, "none", position)) == read_peaks(peaks)
 }
 
 test "peaks may come in any order, but a day may have only one" {
