@@ -121,6 +121,8 @@ Each command that reads such a file prints only an error that names the file and
 
 **A peak that's far too low** would attract the outage. So peaks.csv is refused if any peak is a tenth of the file's highest peak or less, even outside the dates asked for. 0 is always refused, so leave out a day whose peak isn't known. Beside 450, 45 is refused and 45.001 isn't. The error names the first such line and the first line with the highest peak, since either may be wrong. Any other mistake in peaks.csv is reported first. The rule misses a wrong peak that's above a tenth, such as 450 for 1450, and a file whose peaks are all too low, as when all are in gigawatts.
 
+**A misspelled `limit_percent`** would drop your limits. So requests.csv is refused if any other heading contains "limit", whatever its case, even if its cells are blank or `limit_percent` is there too. The other files may have such headings. The rule misses a heading without that word, such as `limt_percent` or `max_risk`, so check that each verdict ends with the limit that you gave.
+
 ### Time and memory
 A table has a row for each total that could be available, so finer megawatts cost more. On four cores, `days` or `request` for a year, 200 units and 35 GW takes about a second and 80 MB in whole megawatts. In tenths it takes about 11 seconds and 600 MB, and each further decimal place may cost ten times as much again. A few units are enough to do that: with just four of the 200 ending in .75, .3, .125 and .06, it takes about 12 seconds and 750 MB. `capacity`, and a plan that has a refusal, need wider tables and cost more. Rounding `capacity_mw` and `partial_mw` down to whole megawatts avoids the cost, and can only overstate a risk.
 
@@ -166,7 +168,7 @@ These hold for any units, outages, peaks, requests and limits, as the program re
 ## What's only tested
 Apart from those few rules on the files, the proofs begin with the values that were read, and end with the text of each figure.
 
-- Reading the files and the command line, which names count as the same, and the exit codes. So it isn't proved that every row is read, that a figure comes from the right column, or that an outage or a request goes to the right unit. A misspelled `limit_percent` heading makes an unused column, so check that each verdict ends with the limit that you gave.
+- Reading the files and the command line, which names count as the same, and the exit codes. So it isn't proved that every row is read, that a figure comes from the right column, or that an outage or a request goes to the right unit.
 - Passing the right units, days and options from one proved step to the next, such as giving an approval's "Worst day" the finished plan's risks.
 - That a column of blank limits changes nothing that's printed, and that one limit on every row prints the same windows, worst days and megawatts as `--limit`.
 - The layout: the headings, the order of the lines and columns, the dates, megawatts and words, and the signs `%` and `<`. That includes how `days` groups its days, which days a plan lists as over the limit, and the last line of each.

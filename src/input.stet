@@ -69,6 +69,17 @@ pub fn with_outages(take units: List<Unit>, text: Str) -> List<Unit> {
 
 // Reads requests.csv, and keeps its order.
 pub fn read_requests(units: [Unit], text: Str) -> List<Entry> {
+  // A column that's headed as a limit is never left unused.
+  claim if succeeds { not read_header(text).headings.any(is_misspelled_limit) }
+
+  header = read_header(text)
+  if header.headings.first_where(is_misspelled_limit) is some(heading) {
+    fail mistake_on(
+      header.number,
+      "the heading \"{heading}\" may be meant as limit_percent; no other may contain \"limit\"",
+    )
+  }
+
   read_lines(text, request_columns).map(line => {
     (at, days) = (line.unit_position(units), line.count("days"))
     allowed = Period {
@@ -79,6 +90,12 @@ pub fn read_requests(units: [Unit], text: Str) -> List<Entry> {
     if allowed.last < allowed.first { fail line.mistake("latest_day is before earliest_day") }
     Entry { at, days, allowed, limit: line.percent_if_given("limit_percent") }
   })
+}
+
+// limit_percent is optional, so under another spelling its limits would be dropped.
+fn is_misspelled_limit(heading: Text) -> Bool {
+  name = heading.lower_ascii()
+  name.contains("limit") and name != "limit_percent"
 }
 
 // Reads peaks.csv, and returns its days in order.
@@ -153,6 +170,16 @@ spec fn is_peak_split_before(line: Line, at: Int) -> Bool {
     and not (right.size > 3 and right[3].is_digit())
 }
 
+// A file's first row. The headings are trimmed, but keep their case, so that an error can quote
+// one.
+data Header { number: Int, headings: List<Text> }
+
+fn read_header(text: Str) -> Header {
+  var reader = csv.reader(text, ',')
+  _ = reader.next() catch e { fail mistake_on(e.line, "{e.kind.message()}") }
+  Header { number: reader.line, headings: reader.row.map(cell => Text(unicode.trim(cell))) }
+}
+
 // One row of a file, with a cell for each heading, in the file's order. Several headings may be
 // blank.
 type Line { number: Int, headings: Frozen<List<Text>>, cells: List<Text> }
@@ -179,7 +206,7 @@ fn read_lines(text: Str, columns: [Text]) -> List<Line> {
       lines.push(Line { number: reader.line, headings, cells })
     }
   } catch csv.ParseError(e) {
-    fail Mistake { message: "line {e.line}: {e.kind.message()}" }
+    fail mistake_on(e.line, "{e.kind.message()}")
   }
 
   lines
@@ -190,13 +217,15 @@ fn read_lines(text: Str, columns: [Text]) -> List<Line> {
 fn refuse_hidden_row(cells: [Text], number: Int, columns: [Text]) {
   commas = cells.sum(cell => cell.count(","))
   if cells.any(cell => cell.contains("\n")) and commas >= columns.size - 1 {
-    fail Mistake {
-      message: "line {number}: a quote (\") runs past the end of the line, and may hide a row",
-    }
+    fail mistake_on(number, "a quote (\") runs past the end of the line, and may hide a row")
   }
 }
 
-fn Line.mistake(self, message: Str) -> Mistake { Mistake { message: "line {@number}: {message}" } }
+fn mistake_on(number: Int, message: Str) -> Mistake {
+  Mistake { message: "line {number}: {message}" }
+}
+
+fn Line.mistake(self, message: Str) -> Mistake { mistake_on(@number, message) }
 
 fn Line.position(self, column: Str) -> Int {
   @headings.find(column) else panic("read_lines was told of every column that's used")
