@@ -21,6 +21,10 @@ pub fn limit_message(heading: Str) -> Text {
   "the heading \"{heading}\" may be meant as limit_percent; no other may contain \"limit\""
 }
 
+pub fn joined_message(heading: Str) -> Text {
+  "the heading \"{heading}\" looks like a date or a number, so a row may be joined to the header"
+}
+
 pub fn date(text: Str) -> Date { Date.read(text) else panic("the test has a bad date") }
 
 pub fn units_of(stations: [Station]) -> List<Unit> {

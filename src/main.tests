@@ -2,8 +2,8 @@
 // hand.
 import server/scenarios { CommandResult, run_command, write_file }
 import ./helpers {
-  limit_message, limits_header, outages_header, peaks_header, requests_header, split_message,
-  tenth_message, units_header,
+  joined_message, limit_message, limits_header, outages_header, peaks_header, requests_header,
+  split_message, tenth_message, units_header,
 }
 import ./model { DayIndex, Forecast, Station, date_of }
 import ./model_output { Asked, Sixteenths, lines_of }
@@ -927,6 +927,33 @@ test "a misspelled heading can't drop a request's limit" with scenarios {
     write_file("grid/requests.csv", limits_header.replace("limit_percent", heading) + row)
     check_file_is_refused("requests.csv", "line 1: {limit_message(heading)}")
     expect run_command("days grid").exit_code == 0
+  })
+}
+
+test "a row that's joined to the header isn't lost" with scenarios {
+  with_example(() => {
+    (header, row) = ("unit,first_day,last_day,note", "Surajgarh 3,2027-07-19,2027-07-25,boiler\n")
+    write_file("grid/outages.csv", "{header}\n{row}")
+    expect lines_of(run_command(`request grid "Nadipur 1" --limit 20`).stdout)
+      .any(line => line.starts_with("2027-07-19 to 2027-07-25 25.832751%"))
+
+    write_file("grid/outages.csv", "{header}{row}")
+    check_file_is_refused("outages.csv", "line 1: {joined_message("2027-07-19")}")
+  })
+}
+
+test "a row may be joined to the header of any file" with scenarios {
+  cases: List<(Text, Text, Text)> = [
+    ("units.csv", "{units_header.trim()},noteA,200,0,95,0,5,\nB,200,0,95,0,5,,,,,,,\n", "200"),
+    ("outages.csv", "{outages_header.trim()},noteB,2027-07-05,2027-07-11,boiler\n", "2027-07-05"),
+    ("peaks.csv", "{peaks_header.trim()},note2027-07-05,1410,hot\n2027-07-06,950,,,\n", "1410"),
+    ("requests.csv", "{requests_header.trim()},noteA,14,2027-07-05,,boiler\n", "14"),
+  ]
+
+  (name, text, heading) = cases[each(0..cases.size)]
+  with_own_limits([100], requests_header, () => {
+    write_file("grid/{name}", text)
+    check_file_is_refused(name, "line 1: {joined_message(heading)}", "A")
   })
 }
 
