@@ -187,6 +187,11 @@ type Line { number: Int, headings: Frozen<List<Text>>, cells: List<Text> }
 
 // The file has to have these columns, in any order, and may have others.
 fn read_lines(text: Str, columns: [Text]) -> List<Line> {
+  // No row is taken for more headings, if one of its cells stands there as a date or a number.
+  claim if succeeds {
+    every heading in read_header(text).headings { not is_figure(heading.bytes) }
+  }
+
   var lines = List<Line>()
   {
     var reader = csv.named_reader(text, ',')
@@ -210,6 +215,13 @@ fn read_lines(text: Str, columns: [Text]) -> List<Line> {
   }
 
   lines
+}
+
+// The owner's rule, for a heading that's likely to be a row's cell.
+spec fn is_figure(heading: [u8]) -> Bool {
+  heading.size > 0
+    and heading[0].is_digit()
+    and every byte in heading { byte.is_digit() or byte == '.' or byte == '-' }
 }
 
 // Two stray quotes, such as ditto marks, make one cell of the lines between them. A spreadsheet may

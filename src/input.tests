@@ -1,7 +1,7 @@
 import random
 import ./helpers {
-  date, limit_message, limits_header, outages_header, peaks_header, requests_header, split_message,
-  tenth_message, units_header,
+  date, joined_message, limit_message, limits_header, outages_header, peaks_header, requests_header,
+  split_message, tenth_message, units_header,
 }
 
 fn units_mistake(rows: Str) -> Text {
@@ -354,6 +354,70 @@ test "a hidden row is refused even if it has no cell for a remark" {
   expect read_peaks("date,peak_mw,\"remarks\n2027-03-01,900\"\n2027-03-02,5,\n") fails Mistake {
     message: `line 1: a quote (") runs past the end of the line, and may hide a row`,
   }
+}
+
+// The columns are shuffled, and the header loses its line break. Without a remark to end it, a
+// column's name is spoiled too, and the row may repeat a figure. The error is the same.
+fn check_joined_row<T: Owned>(
+  header: Str,
+  row: Str,
+  has_remark: Bool,
+  seed: u64,
+  parse: fn(Str) -> T fails Mistake,
+) {
+  (headings, cells) = (header.trim().split(',').list(), row.split(',').list())
+  var rng = random.new(seed), order = List.filled_by(cells.size, at => at)
+  rng.shuffle(edit order)
+  first = order.map(at => headings[at]).join(",") + if has_remark { ",note" } else { "" }
+  second = order.map(at => cells[at]).join(",") + if has_remark { ",hot" } else { "" }
+  expect mistake_in("{first}\n{second}\n", parse) == "accepted"
+
+  figure = order[1..].first_where(at => headings[at] != "unit") else panic("a row has two figures")
+  expect mistake_in("{first}{second}\n", parse) == "line 1: {joined_message(cells[figure])}"
+}
+
+test "a row of figures that's joined to the header is refused, whatever the order of the columns" (
+  has_remark: Bool,
+  seed: u64,
+) {
+  check_joined_row(units_header, "A,67.5,0,100,0,0", has_remark, seed, read_units)
+  outage = "Koradi 8,2027-03-01,2027-03-01"
+  check_joined_row(outages_header, outage, has_remark, seed, text => with_outages(koradi(), text))
+  check_joined_row(peaks_header, "2027-03-01,1410", has_remark, seed, read_peaks)
+  request = "Koradi 8,1,2027-03-01,2027-03-09,2.5"
+  check_joined_row(limits_header, request, has_remark, seed, text => read_requests(koradi(), text))
+}
+
+// The heading that the error quotes, if it's refused.
+table Heading | typed: Str     | refused_as: Str? {
+  day         | "2027-07-19"   | "2027-07-19"
+  year        | "2026"         | "2026"
+  zero        | "0"            | "0"
+  fraction    | "67.5"         | "67.5"
+  jumbled     | "9-.-"         | "9-.-"
+  padded      | "\u{a0}1410\t" | "1410"
+  quoted      | `" 1410 "`     | "1410"
+  blank       | ""             | none
+  worded      | "2026 peak"    | none
+  spaced      | "20 26"        | none
+  percentage  | "5%"           | none
+  negative    | "-5"           | none
+  point_first | ".5"           | none
+  slashed     | "19/07/2027"   | none
+  own_quotes  | "'410'"        | none
+  hindi_first | "४10"          | none
+  hindi_last  | "41०"          | none
+}
+
+test "just the headings that are a date or a number are refused, even above no rows" {
+  (heading, position) = (each(Heading.all), each(0..4))
+  text = "\n" + with_column(outages_header, heading.typed, "", position)
+  expect mistake_in(text, all => with_outages(koradi(), all))
+    == if heading.refused_as is some(shown) {
+      "line 2: {joined_message(shown)}"
+    } else {
+      "accepted"
+    }
 }
 
 test "a heading or a remark that a spreadsheet has wrapped is still read" {
