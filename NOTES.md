@@ -31,6 +31,7 @@ None.
 - Unit names and column names match whatever their case, and spaces around a cell are ignored. Columns may come in any order, but no two may have the same name, unless it's blank. Nothing may come between a quoted cell and its commas.
 - Unused columns are ignored, except by rule 10, which applies to peaks.csv alone, and by rule 16.
 - A row whose peak may be split is refused for that, even if its date or its peak is wrong too. But a file that isn't valid CSV, as with `1, "410"`, is refused for that first. Only CSV's own quotes are ignored around a cell, so `'410'` doesn't begin with a digit.
+- A header is refused first for a joined row, then for a misspelled limit, and only then for a repeated or missing column.
 - Unit names also match whatever the kind or number of spaces between their words, and invisible characters don't count. "Unit 1", "Unit1" and "Unit-1" are three units.
 - A unit or a forecast day that's listed twice is refused, and so is an outage for an unknown unit or one that ends before it begins. A unit's outages may overlap.
 - A row of requests.csv whose dates are too close for its length, or lie outside the forecast, is no mistake. It's refused for having no free window.

@@ -23,6 +23,7 @@ const outage_columns: List<Text> = ["unit", "first_day", "last_day"]
 const request_columns: List<Text> = ["unit", "days", "earliest_day", "latest_day"]
 const peak_columns: List<Text> = ["date", "peak_mw"]
 const digits = ascii_set("0123456789")
+const figure_chars = ascii_set("0123456789.-")
 
 // Reads units.csv.
 pub fn read_units(text: Str) -> List<Unit> {
@@ -177,7 +178,23 @@ data Header { number: Int, headings: List<Text> }
 fn read_header(text: Str) -> Header {
   var reader = csv.reader(text, ',')
   _ = reader.next() catch e { fail mistake_on(e.line, "{e.kind.message()}") }
-  Header { number: reader.line, headings: reader.row.map(cell => Text(unicode.trim(cell))) }
+  headings = reader.row.map(cell => Text(unicode.trim(cell)))
+
+  // A row that's appended to a header with no line break becomes more headings.
+  if headings.first_where(heading => may_be_date_or_number(heading)) is some(heading) {
+    fail mistake_on(
+      reader.line,
+      "the heading \"{heading}\" looks like a date or a number, so a row may be joined to the header",
+    )
+  }
+
+  Header { number: reader.line, headings }
+}
+
+fn may_be_date_or_number(heading: [u8]) -> Bool {
+  claim result == is_figure(heading)
+
+  heading.skip(0, digits) > 0 and heading.skip(0, figure_chars) == heading.size
 }
 
 // One row of a file, with a cell for each heading, in the file's order. Several headings may be
@@ -191,6 +208,9 @@ fn read_lines(text: Str, columns: [Text]) -> List<Line> {
   claim if succeeds {
     every heading in read_header(text).headings { not is_figure(heading.bytes) }
   }
+
+  // A joined row is reported first, since it may also repeat a heading or spoil a column's name.
+  _ = read_header(text)
 
   var lines = List<Line>()
   {
