@@ -957,6 +957,28 @@ test "a row may be joined to the header of any file" with scenarios {
   })
 }
 
+test "a control character can't get a unit counted twice" with scenarios {
+  with_example(() => {
+    expect run_command(`request grid "Surajgarh 3" --limit 1`).exit_code == 1
+    name = "Nadipur 2{each("\u{7f}", "\u{0}", "\u{1f}", "\u{9d}")}"
+    write_file("grid/units.csv", example_text("units.csv") + "{name},500,300,91,5.5,3.5\n")
+    check_file_is_refused("units.csv", "line 11: {system.unquoted_line(name)} is listed twice")
+  })
+}
+
+test "a control character doesn't count in an outage, a request or the command line"
+    with scenarios {
+  with_example(() => {
+    (asked, planned) = (`request grid "Nadipur 1" --limit 20`, "plan grid --limit 4")
+    expected = [run_command(asked), run_command(planned)]
+    for name in ["outages.csv", "requests.csv"] {
+      write_file("grid/{name}", example_text(name).replace("Suraj", "Su\u{7f}raj"))
+    }
+
+    expect [run_command(asked.replace("Nadi", "\u{1f}Nadi")), run_command(planned)] == expected
+  })
+}
+
 fn with_grid(stations: [Station], peak_rows: Str, scene: fn()) {
   scenarios.run(main, autostart: false, () => {
     write_file("grid/units.csv", units_header + model.unit_rows(stations))
