@@ -438,6 +438,7 @@ table Space | typed: Str {
   tab       | "\t"
   no_break  | "\u{a0}"
   narrow    | "\u{202f}"
+  next_line | "\u{85}"
 }
 
 table Unseen     | typed: Str {
@@ -447,6 +448,11 @@ table Unseen     | typed: Str {
   direction_mark | "\u{200e}"
   soft_hyphen    | "\u{ad}"
   order_mark     | "\u{feff}"
+  null           | "\u{0}"
+  separator      | "\u{1f}"
+  delete         | "\u{7f}"
+  command        | "\u{9d}"
+  annotation     | "\u{fff9}"
 }
 
 // Types a name again with other spaces, and with `unseen` before one of its characters or at its
@@ -476,6 +482,45 @@ test "names that read the same are one unit everywhere, and others stay apart" (
 
   expect units_mistake("{retyped(" ", space, unseen, position)},10,5,90,6,4")
     == "line 2: the unit has no name"
+}
+
+type Look = gap | nothing | mark
+
+// This goes by Unicode's categories, apart from the few characters that aren't what theirs
+// suggests.
+fn look_of(c: Char) -> Look {
+  match c {
+    // A braille cell with no dots, and a musical note with no head.
+    '\u{2800}' | '\u{1d159}' => :gap
+
+    // What's left in a document's text where it had a picture.
+    '\u{fffc}' => :nothing
+
+    // These format characters are signs that are drawn around a number or a word.
+    '\u{600}'..='\u{605}' | '\u{6dd}' | '\u{70f}' | '\u{890}' | '\u{891}' | '\u{8e2}' => :mark
+    '\u{110bd}' | '\u{110cd}' => :mark
+    _ if c.is_space() => :gap
+    _ if unicode.category(c) is :control | :format or unicode.is_default_ignorable(c) => :nothing
+    else => :mark
+  }
+}
+
+test "in all of Unicode, just the characters that can be seen make another unit" {
+  set_time_limit(120s)
+  units = read_units(units_header + "A 1,10,5,90,6,4\nA1,10,5,90,6,4\n")
+  var wrong = List<Text>()
+  for code in 0..=0x10ffff {
+    c = Char.of(u32(code)) else continue
+    expected: Int? = match look_of(c) {
+      :gap => 0
+      :nothing => 1
+      :mark => none
+    }
+
+    if find_unit(units, "A{c}1") != expected { wrong.push(code.hex(4)) }
+  }
+
+  expect wrong.join(" ") == ""
 }
 
 test "the same spaces are ignored around a heading as around any other cell" {
