@@ -1,7 +1,7 @@
 # Notes
 
 ## Open questions about the spec
-None.
+- Should names that only look alike be one unit? Rule 17 is taken to cover the characters that draw nothing. "Unit-1" with a non-breaking hyphen (U+2011) is still another unit. So is "Unit 1" with an invisible character in place of its space, which counts as "Unit1", even if a font draws it as a gap.
 
 ## Rules that must always hold
 1. Every capacity table totals exactly one.
@@ -20,6 +20,7 @@ None.
 14. A blank `limit_percent` cell is the same as having no such column.
 15. Giving every row the same limit yields the same windows, worst days and megawatts as giving that limit by `--limit`.
 16. No risk is printed, and no outage is approved, from a file that's refused by the rules under "Slips that are refused" in README.md, whatever the order of its rows and columns.
+17. No unit is counted twice because of a character that can't be seen.
 
 ## Other rules
 - Units fail independently of each other, and a forecast peak is taken as certain.
@@ -32,7 +33,7 @@ None.
 - Unused columns are ignored, except by rule 10, which applies to peaks.csv alone, and by rule 16.
 - A row whose peak may be split is refused for that, even if its date or its peak is wrong too. But a file that isn't valid CSV, as with `1, "410"`, is refused for that first. Only CSV's own quotes are ignored around a cell, so `'410'` doesn't begin with a digit.
 - A header is refused first for a joined row, then for a misspelled limit, and only then for a repeated or missing column.
-- Unit names also match whatever the kind or number of spaces between their words, and invisible characters don't count. "Unit 1", "Unit1" and "Unit-1" are three units.
+- Unit names also match whatever the kind or number of spaces between their words, and invisible characters don't count. Those include the control characters, apart from the ones that are spaces, such as a tab. A blank braille cell or musical note (U+2800, U+1D159) counts as a space. "Unit 1", "Unit1" and "Unit-1" are three units.
 - A unit or a forecast day that's listed twice is refused, and so is an outage for an unknown unit or one that ends before it begins. A unit's outages may overlap.
 - A row of requests.csv whose dates are too close for its length, or lie outside the forecast, is no mistake. It's refused for having no free window.
 - A day that's over `--limit` doesn't change a plan's exit code, and stops a window only if it's over the limit that the window is held to on that day.

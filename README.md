@@ -125,6 +125,8 @@ Each command that reads such a file prints only an error that names the file and
 
 **A row that's joined to the header,** as by appending to a file with no final line break, would be read as more headings. So in all four files, a heading is refused if it begins with a digit, 0 to 9, and holds nothing but digits, `.` and `-`. Spaces and quotes around it don't count. `2027-07-19`, `1410` and `2026` are refused, and `2026 peak` is an unused column. The rule misses a joined row that has no such cell after its first, as when `Surajgarh 3` asks for 10 days with no dates, and `10,Surajgarh 3,,,boiler` is joined to `days,unit,earliest_day,latest_day,note`.
 
+**A unit that's listed twice** is refused, even if the names differ in their case, in the kind or number of spaces between their words, or by invisible or control characters. Those make no difference wherever a unit is named. A tab counts as a space.
+
 ### Time and memory
 A table has a row for each total that could be available, so finer megawatts cost more. On four cores, `days` or `request` for a year, 200 units and 35 GW takes about a second and 80 MB in whole megawatts. In tenths it takes about 11 seconds and 600 MB, and each further decimal place may cost ten times as much again. A few units are enough to do that: with just four of the 200 ending in .75, .3, .125 and .06, it takes about 12 seconds and 750 MB. `capacity`, and a plan that has a refusal, need wider tables and cost more. Rounding `capacity_mw` and `partial_mw` down to whole megawatts avoids the cost, and can only overstate a risk.
 
