@@ -979,6 +979,21 @@ test "a control character doesn't count in an outage, a request or the command l
   })
 }
 
+test "ditto marks can't hide a row behind a carriage return" with scenarios {
+  rows = each(
+    "Sagar Gas,2027-07-29,2027-08-01,\"\rSurajgarh 3,2027-07-19,2027-07-25,\"\n",
+    "Sagar Gas,2027-07-29,2027-08-01,\"\nSurajgarh 3,2027-07-19,2027-07-25,\"\n",
+  )
+
+  with_example(() => {
+    write_file("grid/outages.csv", "unit,first_day,last_day,note\n{rows}")
+    check_file_is_refused(
+      "outages.csv",
+      `line 2: a quote (") runs past the end of the line, and may hide a row`,
+    )
+  })
+}
+
 fn with_grid(stations: [Station], peak_rows: Str, scene: fn()) {
   scenarios.run(main, autostart: false, () => {
     write_file("grid/units.csv", units_header + model.unit_rows(stations))
