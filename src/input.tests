@@ -308,13 +308,19 @@ table Remark | typed: Str {
   inches     | `valve 12"`
 }
 
-// Adds a column, whose heading is the first of the remarks.
-fn with_remarks(text: Str, remarks: [Remark], position: Int) -> Text {
+table Ending | typed: Str {
+  line_feed  | "\n"
+  both       | "\r\n"
+  lone_cr    | "\r"
+}
+
+// Adds a column, whose heading is the first of the remarks. Each comes with its line's ending.
+fn with_remarks(text: Str, remarks: [(Remark, Ending)], position: Int) -> Text {
   var remarked = ""
   for at, line in text.lines() {
     var cells = line.split(',').list()
-    cells.insert(position % (cells.size + 1), remarks[at].typed)
-    remarked.add("{cells.join(",")}\n")
+    cells.insert(position % (cells.size + 1), remarks[at].0.typed)
+    remarked.add("{cells.join(",")}{remarks[at].1.typed}")
   }
 
   remarked
@@ -322,22 +328,21 @@ fn with_remarks(text: Str, remarks: [Remark], position: Int) -> Text {
 
 fn check_remarks<T: Owned + Equal>(
   text: Str,
-  remarks: [Remark],
+  remarks: [(Remark, Ending)],
   position: Int,
   parse: fn(Str) -> T fails Mistake,
 ) {
   found = parse(with_remarks(text, remarks, position)) catch _ {
-    expect remarks.any(remark => remark is :ditto | :opened | :inches)
+    expect remarks.any(
+      ((remark, ending)) => remark is :ditto | :opened | :inches or ending is :lone_cr
+    )
     return
   }
 
   expect found == parse(text)
 }
 
-test "whatever is typed among the remarks, each file is read in full or refused" (
-  remarks: [Remark; 4],
-  position: u8,
-) {
+fn check_each_file(remarks: [(Remark, Ending)], position: Int) {
   units = units_header + [1, 2, 3].map(n => "U{n},{n}00,50,90,6,4\n").join("")
   check_remarks(units, remarks, position, read_units)
   outages = outages_header + [1, 2, 3].map(n => "Koradi 8,2027-0{n}-01,2027-0{n}-09\n").join("")
@@ -348,6 +353,44 @@ test "whatever is typed among the remarks, each file is read in full or refused"
   check_remarks(requests, remarks, position, text => read_requests(koradi(), text))
   limited = limits_header + [1, 2, 3].map(n => "Koradi 8,{n},,,{n}%\n").join("")
   check_remarks(limited, remarks, position, text => read_requests(koradi(), text))
+}
+
+test "whatever is typed among the remarks, each file is read in full or refused" (
+  remarks: [Remark; 4],
+  endings: [Ending; 4],
+  position: u8,
+) {
+  check_each_file(remarks.map(remark => (remark, Ending.line_feed)), position)
+  check_each_file(List.filled_by(4, at => (remarks[at], endings[at])), position)
+}
+
+// Drawn remarks seldom have a pair of quotes with only lone carriage returns between them.
+test "a pair of ditto marks hides no row, wherever they are and however the lines end" {
+  (first, apart, ending) = (each(0..3), each(1..4), each(Ending.all))
+  remarks = List.filled_by(
+    4,
+    at => (
+      if at == first or at == first + apart { Remark.ditto } else { :plain },
+      if first <= at < first + apart { ending } else { :line_feed },
+    ),
+  )
+
+  check_each_file(remarks, each(0..7))
+}
+
+test "a wrapped cell is read, and its lines are counted, however they end" {
+  ending = each(Ending.all).typed
+  wrapped = "\"Koradi{ending}8\",2027-03-01,2027-03-02,\"\"\"A\"\"{ending}{ending}boiler\"\r\n"
+  text = "unit,first_day,last_day,\"Work{ending}planned\"\n{wrapped}"
+  expect with_outages(koradi(), text)[0].outages
+    == [Period { first: date("2027-03-01"), last: date("2027-03-02") }]
+  expect mistake_in("{text}Koradi 9,2027-03-01,2027-03-02,\n", all => with_outages(koradi(), all))
+    == `line 7: no unit is named "Koradi 9"`
+}
+
+test "a carriage return outside quotes is still refused" {
+  expect peaks_mistake("date,peak_mw,remarks\n2027-03-01,450,\"hot\"\r2027-03-02,450,\n")
+    == "line 2: {csv.ErrorKind.bare_cr.message()}"
 }
 
 test "a hidden row is refused even if it has no cell for a remark" {
