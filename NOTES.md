@@ -38,7 +38,7 @@
 - A row of requests.csv whose dates are too close for its length, or lie outside the forecast, is no mistake. It's refused for having no free window.
 - A day that's over `--limit` doesn't change a plan's exit code, and stops a window only if it's over the limit that the window is held to on that day.
 - On each day, a request in a plan is held to the lowest of its own limit and those of the approved windows that include the day. At its turn, those are the earlier rows' windows. For a refusal's megawatts, they're all those of the finished plan. So a higher limit never takes another approved window over its own. A planned outage or a refused request sets no limit for others.
-- A quoted cell may run over several lines. But if that row's cells hold enough commas for another row (5 in units.csv, 3 in requests.csv with or without `limit_percent`, 2 in outages.csv, 1 in peaks.csv), it's refused, since stray quotes may have hidden one.
+- A quoted cell may run over several lines, and there a lone carriage return counts as a line feed, even in an error's line number. But if that row's cells hold enough commas for another row (5 in units.csv, 3 in requests.csv with or without `limit_percent`, 2 in outages.csv, 1 in peaks.csv), it's refused, since stray quotes may have hidden one.
 - units.csv and peaks.csv each need at least one row. outages.csv has to exist, so that a misnamed file can't pass for having no outages. So does requests.csv for `plan`, the only command that reads it. `capacity` doesn't read peaks.csv.
 - Peaks may be in any order, and may skip days. A window isn't listed at all if its first day has no forecast, or it runs past the forecast's last day.
 - `days` has a heading for each part of a week, from its first forecast day to its last. The same units are under maintenance on every date between them, even one that has no forecast.

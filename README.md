@@ -127,6 +127,8 @@ Each command that reads such a file prints only an error that names the file and
 
 **A unit that's listed twice** is refused, even if the names differ in their case, in the kind or number of spaces between their words, or by invisible or control characters. Those make no difference wherever a unit is named. A tab counts as a space.
 
+**Stray quotes,** such as two ditto marks, make one cell of the lines between them. A row is refused if a quoted cell has a line feed or a carriage return in it, and its cells hold enough commas to hide another row.
+
 ### Time and memory
 A table has a row for each total that could be available, so finer megawatts cost more. On four cores, `days` or `request` for a year, 200 units and 35 GW takes about a second and 80 MB in whole megawatts. In tenths it takes about 11 seconds and 600 MB, and each further decimal place may cost ten times as much again. A few units are enough to do that: with just four of the 200 ending in .75, .3, .125 and .06, it takes about 12 seconds and 750 MB. `capacity`, and a plan that has a refusal, need wider tables and cost more. Rounding `capacity_mw` and `partial_mw` down to whole megawatts avoids the cost, and can only overstate a risk.
 

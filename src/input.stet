@@ -176,7 +176,8 @@ spec fn is_peak_split_before(line: Line, at: Int) -> Bool {
 data Header { number: Int, headings: List<Text> }
 
 fn read_header(text: Str) -> Header {
-  var reader = csv.reader(text, ',')
+  plain = with_line_feeds(text)
+  var reader = csv.reader(plain, ',')
   _ = reader.next() catch e { fail mistake_on(e.line, "{e.kind.message()}") }
   headings = reader.row.map(cell => Text(unicode.trim(cell)))
 
@@ -214,7 +215,8 @@ fn read_lines(text: Str, columns: [Text]) -> List<Line> {
 
   var lines = List<Line>()
   {
-    var reader = csv.named_reader(text, ',')
+    plain = with_line_feeds(text)
+    var reader = csv.named_reader(plain, ',')
     refuse_hidden_row(reader.names, reader.line, columns)
     reader.rename_columns(name => unicode.trim(name).lower_ascii())
     if columns.first_where(column => not reader.names.has(column)) is some(absent) {
@@ -235,6 +237,24 @@ fn read_lines(text: Str, columns: [Text]) -> List<Line> {
   }
 
   lines
+}
+
+// Inside quotes, a lone carriage return ends a line as a line feed does. Outside them, it's left
+// for the CSV reader to refuse.
+fn with_line_feeds(text: Str) -> Text {
+  var parts = List<Text>()
+  for at, part in text.split('"').list() {
+    is_quoted = at % 2 == 1
+    parts.push(
+      if is_quoted {
+        part.split_text("\r\n").map(piece => piece.replace("\r", "\n")).join("\r\n")
+      } else {
+        part
+      }
+    )
+  }
+
+  parts.join("\"")
 }
 
 // The owner's rule, for a heading that's likely to be a row's cell.

@@ -994,6 +994,37 @@ test "ditto marks can't hide a row behind a carriage return" with scenarios {
   })
 }
 
+test "files that come near each of those slips are still read" with scenarios {
+  peaks = """
+    date,peak_mw,import limit,2026 peak
+    2027-07-05,45.001,none,44
+    2027-07-06,200,none,190
+    2027-07-07,450,none,430
+    """
+  outages = "unit,first_day,last_day,note\nB\u{7f},2027-07-05,2027-07-05,\"boiler\rtubes\"\n"
+  with_own_limits([], "unit,days,earliest_day,latest_day,limit\nA,1,,,1\n", () => {
+    write_file("grid/peaks.csv", peaks)
+    write_file("grid/outages.csv", outages)
+    expect run_command("request grid A --limit 6 --days 1") == CommandResult {
+      stdout: """
+        Request: A out for 1 day, with a risk limit of 6% a day
+
+        Window        Worst day  Expected days short  Verdict
+        2027-07-05   10.000000%           0.10000000  over the limit on 2027-07-05
+        2027-07-06    5.000000%           0.05000000  permitted
+        2027-07-07  100.000000%           1.00000000  over the limit on 2027-07-07
+
+        Approved: 2027-07-06
+
+        With A out:
+        Date        Peak MW  Shortfall chance  Expected missing MW
+        2027-07-06      200         5.000000%                5.500
+
+        """,
+    }
+  })
+}
+
 fn with_grid(stations: [Station], peak_rows: Str, scene: fn()) {
   scenarios.run(main, autostart: false, () => {
     write_file("grid/units.csv", units_header + model.unit_rows(stations))
