@@ -198,6 +198,13 @@ fn may_be_date_or_number(heading: [u8]) -> Bool {
   heading.skip(0, digits) > 0 and heading.skip(0, figure_chars) == heading.size
 }
 
+// The owner's rule, for a heading that's likely to be a row's cell.
+spec fn is_figure(heading: [u8]) -> Bool {
+  heading.size > 0
+    and heading[0].is_digit()
+    and every byte in heading { byte.is_digit() or byte == '.' or byte == '-' }
+}
+
 // One row of a file, with a cell for each heading, in the file's order. Several headings may be
 // blank.
 type Line { number: Int, headings: Frozen<List<Text>>, cells: List<Text> }
@@ -255,13 +262,6 @@ fn with_line_feeds(text: Str) -> Text {
   }
 
   parts.join("\"")
-}
-
-// The owner's rule, for a heading that's likely to be a row's cell.
-spec fn is_figure(heading: [u8]) -> Bool {
-  heading.size > 0
-    and heading[0].is_digit()
-    and every byte in heading { byte.is_digit() or byte == '.' or byte == '-' }
 }
 
 // Two stray quotes, such as ditto marks, make one cell of the lines between them. A spreadsheet may

@@ -4,22 +4,20 @@ import ./helpers {
   split_message, tenth_message, units_header,
 }
 
-fn units_mistake(rows: Str) -> Text {
-  _ = read_units(units_header + rows) catch e { return e.message }
+fn mistake_in<T: Owned>(text: Str, parse: fn(Str) -> T fails Mistake) -> Text {
+  _ = parse(text) catch e { return e.message }
   "accepted"
 }
+
+fn units_mistake(rows: Str) -> Text { mistake_in(units_header + rows, read_units) }
 
 fn koradi() -> List<Unit> { read_units(units_header + "Koradi 8,660,400,90,6,4\n") }
 
 fn outages_mistake(rows: Str) -> Text {
-  _ = with_outages(koradi(), outages_header + rows) catch e { return e.message }
-  "accepted"
+  mistake_in(outages_header + rows, text => with_outages(koradi(), text))
 }
 
-fn peaks_mistake(text: Str) -> Text {
-  _ = read_peaks(text) catch e { return e.message }
-  "accepted"
-}
+fn peaks_mistake(text: Str) -> Text { mistake_in(text, read_peaks) }
 
 test "units are read as a spreadsheet saves them" {
   header = "\u{feff}Owner, Unit ,Capacity_MW,out_percent,partial_percent,full_percent,partial_mw"
@@ -77,8 +75,7 @@ test "requests keep their order, may repeat a unit, and may leave either date bl
 }
 
 fn requests_mistake(rows: Str) -> Text {
-  _ = read_requests(koradi(), requests_header + rows) catch e { return e.message }
-  "accepted"
+  mistake_in(requests_header + rows, text => read_requests(koradi(), text))
 }
 
 test "a mistake in the requests is refused, with its line" {
@@ -120,11 +117,6 @@ test "any other limit is refused, and so is a second column of them" {
   expect read_requests(koradi(), "Limit_Percent,{limits_header}") fails Mistake {
     message: "line 1: two columns have the same name",
   }
-}
-
-fn mistake_in<T: Owned>(text: Str, parse: fn(Str) -> T fails Mistake) -> Text {
-  _ = parse(text) catch e { return e.message }
-  "accepted"
 }
 
 // Adds a column, with the same cell in each row.

@@ -838,21 +838,26 @@ test "a refusal's megawatts keep every approved window within its limit, even a 
 
 const example: [(Str, [u8])] = embed "../example/"
 
+fn with_example(scene: fn()) {
+  scenarios.run(main, autostart: false, () => {
+    for (name, contents) in example { write_file("grid/{name}", contents) }
+    scene()
+  })
+}
+
 // These figures were checked against a separate list of every outcome, in exact fractions.
 test "the README's example" with scenarios {
-  scenarios.run(main, autostart: false, () => {
-    for (name, contents) in example { write_file("example/{name}", contents) }
-    answer = run_command(`request example "Surajgarh 3" --limit 5%`).stdout
+  with_example(() => {
+    answer = run_command(`request grid "Surajgarh 3" --limit 5%`).stdout
     expect answer.contains("\nApproved: 2027-07-19 to 2027-07-25\n")
     expect answer.contains("\n2027-07-20     1310         1.917821%                2.771\n")
-    expect run_command("days example").stdout.ends_with("shortfall: 0.35658655 of 28\n")
+    expect run_command("days grid").stdout.ends_with("shortfall: 0.35658655 of 28\n")
   })
 }
 
 test "the README's plan" with scenarios {
-  scenarios.run(main, autostart: false, () => {
-    for (name, contents) in example { write_file("example/{name}", contents) }
-    expect lines_of(run_command("plan example --limit 4%").stdout)[3..7] == [
+  with_example(() => {
+    expect lines_of(run_command("plan grid --limit 4%").stdout)[3..7] == [
       "Surajgarh 3 2027-07-18 to 2027-07-27 1.917821% approved",
       "Nadipur 1 2027-07-12 to 2027-07-16 25.379064% refused: needs 286.5 MW more",
       "Neelgiri Hydro 1 2027-07-15 to 2027-07-17 1.833738% approved",
@@ -863,21 +868,13 @@ test "the README's plan" with scenarios {
 
 test "the README's plan in which requests have their own limits" with scenarios {
   rows = "Surajgarh 3,10,,,\nNadipur 1,5,2027-07-12,,30\nNeelgiri Hydro 1,3,,2027-07-25,2.50%\n"
-  scenarios.run(main, autostart: false, () => {
-    for (name, contents) in example { write_file("example/{name}", contents) }
-    write_file("example/requests.csv", limits_header + rows)
-    expect lines_of(run_command("plan example --limit 4%").stdout)[3..6] == [
+  with_example(() => {
+    write_file("grid/requests.csv", limits_header + rows)
+    expect lines_of(run_command("plan grid --limit 4%").stdout)[3..6] == [
       "Surajgarh 3 2027-07-18 to 2027-07-27 1.917821% approved",
       "Nadipur 1 2027-07-13 to 2027-07-17 10.643425% approved (limit 30%)",
       "Neelgiri Hydro 1 2027-07-23 to 2027-07-25 7.621040% refused: needs 91.5 MW more (limit 2.5%)",
     ]
-  })
-}
-
-fn with_example(scene: fn()) {
-  scenarios.run(main, autostart: false, () => {
-    for (name, contents) in example { write_file("grid/{name}", contents) }
-    scene()
   })
 }
 
