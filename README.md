@@ -114,7 +114,7 @@ Digits are 0 to 9. Spaces and quotes around a cell make no difference, and a col
 
     shortfall: peaks.csv: line 2: peak_mw may be split at a comma; remove the comma, or move the unused column away from peak_mw
 
-The rule doesn't catch `950,700`, `85,60`, `12,1000`, `12.0,410` or a lakh written as `1,00,000`. If such a row has as many cells as the header, its peak is whichever part is under `peak_mw`. Nor does it apply to units.csv, where a unit's number often stands beside its capacity, so a capacity typed as `1,200` beside an unused column may be read as 1 or 200. In requests.csv, a limit typed as `0,5` may likewise be read as 0 or 5.
+The rule doesn't catch `950,700`, `85,60`, `12,1000`, `12.0,410` or a lakh written as `1,00,000`. If such a row has as many cells as the header, its peak is whichever part is under `peak_mw`, unless that's refused as far too low. Nor does the rule on commas apply to units.csv, where a unit's number often stands beside its capacity, so a capacity typed as `1,200` beside an unused column may be read as 1 or 200. In requests.csv, a limit typed as `0,5` may likewise be read as 0 or 5.
 
 ### Slips that are refused
 Each command that reads such a file prints only an error that names the file and the line, and exits with 2. The rules are simple, and can't catch every slip.
@@ -140,6 +140,9 @@ These hold for any units, outages, peaks, requests and limits, as the program re
 **The files**
 - No two units that were read have the same name, and the peaks come out in date order with no day twice. Reading the outages changes no unit's name or figures.
 - Once peaks.csv has been cut into rows and trimmed cells, no peak is taken from it if any row meets the rule on commas, whatever the order of its columns. No other row is taken for a split peak.
+- Every peak that's read is above 0, and above a tenth of every other. If they all are, none is refused as too low.
+- Once a file's header has been cut into trimmed headings, no row is read from it if any heading meets the rule on a joined row, wherever it stands. No other heading is taken for a date or a number.
+- No request is read if a heading was found to be a misspelled limit. Finding such headings is only tested.
 
 **The risks**
 - Every capacity table totals exactly one.
@@ -174,10 +177,10 @@ These hold for any units, outages, peaks, requests and limits, as the program re
 ## What's only tested
 Apart from those few rules on the files, the proofs begin with the values that were read, and end with the text of each figure.
 
-- Reading the files and the command line, which names count as the same, and the exit codes. So it isn't proved that every row is read, that a figure comes from the right column, or that an outage or a request goes to the right unit.
+- Reading the files and the command line, which names count as the same, the check for a row that's hidden by quotes, the lines that an error names, and the exit codes. So it isn't proved that every row is read, that a figure comes from the right column, or that an outage or a request goes to the right unit.
 - Passing the right units, days and options from one proved step to the next, such as giving an approval's "Worst day" the finished plan's risks.
 - That a column of blank limits changes nothing that's printed, and that one limit on every row prints the same windows, worst days and megawatts as `--limit`.
 - The layout: the headings, the order of the lines and columns, the dates, megawatts and words, and the signs `%` and `<`. That includes how `days` groups its days, which days a plan lists as over the limit, and the last line of each.
 - That it doesn't crash. Indexes, the sizes of numbers, that no risk is negative, and that a table that's been shortened for speed still covers the peaks that it's used for are checked as it runs.
 
-The tests run all four commands on generated files and options, and compare every word and the exit code with a slow model's. Those grids have up to five units, in round figures. Other generated cases read a unit to its last decimal place, type a peak with a comma under columns in any order, and read back figures whose denominators have over 100 digits. test/state_year.sh runs the built program on a year for 200 units. test/season.sh plans 35 requests for 70 units, with one limit and with three, and checks the plans with `days` and `request`.
+The tests run all four commands on generated files and options, and compare every word and the exit code with a slow model's. Those grids have up to five units, in round figures. Other generated cases read a unit to its last decimal place, type a peak with a comma or join a row to the header under columns in any order, misspell the limit's heading, leave stray quotes among lines with any ending, and read back figures whose denominators have over 100 digits. One test tries every character of Unicode in a unit's name. test/state_year.sh runs the built program on a year for 200 units. test/season.sh plans 35 requests for 70 units, with one limit and with three, and checks the plans with `days` and `request`.
