@@ -1,6 +1,7 @@
 # Notes
 
 ## Open questions about the spec
+- Is it enough to warn of a joined row that the rule on headings misses? Such a row is still lost if none of its later cells is a plain date or number, as README.md shows. That falls short of rule 9, but the owner asked for the check to stay simple.
 - Should names that only look alike be one unit? Rule 17 is taken to cover the characters that draw nothing. "Unit-1" with a non-breaking hyphen (U+2011) is still another unit. So is "Unit 1" with an invisible character in place of its space, which counts as "Unit1", even if a font draws it as a gap.
 
 ## Rules that must always hold
