@@ -654,3 +654,29 @@ fn check_unused_are_ignored(text: Str, peak: Piece) {
   expect peaks_mistake(text) == peaks_mistake(bare)
   if peaks_mistake(bare) == "accepted" { expect read_peaks(text) == read_peaks(bare) }
 }
+
+// Each header has two mistakes, and the one that's reported comes later in the line.
+test "a header's mistakes are reported in one order" {
+  repeated = "line 2: two columns have the same name"
+  hidden = `line 2: a quote (") runs past the end of the line, and may hide a row`
+  cases: List<(Text, Text)> = [
+    ("2026,\"note", "line 2: {csv.ErrorKind.unclosed_quote.message()}"),
+    ("unit,Limit %,days,earliest_day,latest_dayA,1,1,,", "line 2: {joined_message("1")}"),
+    ("unit,Unit,days,Limit %", "line 2: {limit_message("Limit %")}"),
+    ("unit,unit,days,Limit %", "line 2: {limit_message("Limit %")}"),
+    ("\"a\nb,c,d,e\",unit,unit", repeated),
+    ("unit,Unit,\"a\nb,c,d,e\"", hidden),
+    ("days,Days", repeated),
+    ("unit,days\n\"", "the header has no column named earliest_day"),
+  ]
+
+  (header, message) = cases[each(0..cases.size)]
+  expect mistake_in("\n{header}\n", text => read_requests(koradi(), text)) == message
+}
+
+test "a row with too many cells or too few is refused, even if they're blank" {
+  for row in ["2027-03-01", "2027-03-01,450,", ",,", " ", "2027-03-01,\"4\n50\",hot,\""] {
+    expect peaks_mistake("{peaks_header}{row}\n")
+      == "line 2: a row has a different number of cells than the header"
+  }
+}
