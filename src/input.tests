@@ -1,4 +1,6 @@
+import csv
 import random
+import unicode
 import ./helpers {
   date, joined_message, limit_message, limits_header, outages_header, peaks_header, requests_header,
   split_message, tenth_message, units_header,

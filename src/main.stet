@@ -3,6 +3,7 @@ import cli
 import io
 import system
 import time { Date, epoch_day }
+import ./csv_file { Mistake }
 import ./figures { Precision }
 import ./fleet { Period, Unit, calendar, covers }
 import ./forecast { Peak }
@@ -48,7 +49,7 @@ Terms is cli.Cli {
 // The message is for the user.
 data BadInput { message: Text }
 
-fn read_file<T: Owned>(folder: Path, name: Str, parse: fn(Str) -> T fails input.Mistake) -> T {
+fn read_file<T: Owned>(folder: Path, name: Str, parse: fn(Str) -> T fails Mistake) -> T {
   text = io.read_text("{folder}/{name}") catch e { fail BadInput { message: e.unquoted() } }
   parse(text) catch e { fail BadInput { message: "{name}: {e.message}" } }
 }
