@@ -2,31 +2,96 @@
 // hand.
 import server/scenarios { CommandResult, run_command, write_file }
 import ./helpers {
-  joined_message, limit_message, limits_header, outages_header, peaks_header, requests_header,
-  split_message, tenth_message, units_header,
+  hidden_message, joined_message, limit_message, limits_header, outages_header, peaks_header,
+  requests_header, split_message, tenth_message, units_header,
 }
 import ./model { DayIndex, Forecast, Station, date_of }
 import ./model_output { Asked, Sixteenths, lines_of }
 import ./model_plan { Row }
 
-// March 1, 2027 is a Monday.
-fn with_tool(scene: fn()) {
-  units = units_header + "Coal,100,50,90,6,4\nHydro,50,0,98,0,2\n"
-  outages = outages_header + "Coal,2027-03-13,2027-03-14\n"
-  scenarios.run(
-    main,
-    autostart: false,
-    files: [("grid/units.csv", units), ("grid/outages.csv", outages)],
-    scene,
-  )
+// The text of each file. One that's none is left out.
+pub data Folder {
+  units: Text,
+  outages: Text = outages_header,
+  peaks: Text? = none,
+  requests: Text? = none,
 }
 
-fn refused(message: Str) -> CommandResult {
+// Runs `scene` on a machine that has these files in a folder named grid.
+pub fn with_folder(folder: Folder, scene: fn()) {
+  var files: List<(Str, [u8])> = [
+    ("grid/units.csv", folder.units),
+    ("grid/outages.csv", folder.outages),
+  ]
+  if folder.peaks is some(text) { files.push(("grid/peaks.csv", text)) }
+  if folder.requests is some(text) { files.push(("grid/requests.csv", text)) }
+  scenarios.run(main, autostart: false, files: files, scene)
+}
+
+pub fn refused(message: Str) -> CommandResult {
   CommandResult { exit_code: 2, stderr: "shortfall: {message}\n" }
 }
 
+// ## What a folder may hold
+
+pub const coal_and_hydro = units_header + "Coal,100,50,90,6,4\nHydro,50,0,98,0,2\n"
+pub const two_of_800_mw = units_header + "A,800,400,90,6,4\nB,800,400,90,6,4\n"
+
+// In the first of these, each unit may run partly. In the second, only A may.
+pub const three_all_partial = units_header + "A,200,100,90,6,4\nB,200,100,90,6,4\nC,100,50,95,3,2\n"
+pub const three_one_partial = units_header + "A,200,100,90,5,5\nB,200,0,95,0,5\nC,100,0,90,0,10\n"
+
+pub const coal_out_for_a_weekend = outages_header + "Coal,2027-03-13,2027-03-14\n"
+
+// Four weeks from Monday, March 1. March 24 has no forecast.
+pub fn march_peaks() -> Text {
+  var rows = copy peaks_header
+  for day in 1..=28 {
+    if day != 24 {
+      rows.add("2027-03-{day.zero_pad(2)},{if day == 3 { 100 } else { 50 }}\n")
+    }
+  }
+
+  rows
+}
+
+// The peaks begin on that day of July 2027, whose 5th is a Monday. None stands for a day that has
+// no forecast.
+pub fn july_peaks(from: Int, peaks: [F64?]) -> Text {
+  var rows = copy peaks_header
+  for at, peak in peaks {
+    if peak is some(megawatts) { rows.add("2027-07-{(from + at).zero_pad(2)},{megawatts}\n") }
+  }
+
+  rows
+}
+
+const example: [(Str, [u8])] = embed "../example/"
+
+pub fn example_text(name: Str) -> Text {
+  file = example.first_where(file => file.0 == name) else panic("the example has it")
+  file.1.utf8() else panic("it's text")
+}
+
+pub fn example_folder() -> Folder {
+  Folder {
+    units: example_text("units.csv"),
+    outages: example_text("outages.csv"),
+    peaks: example_text("peaks.csv"),
+    requests: example_text("requests.csv"),
+  }
+}
+
+fn model_folder(stations: [Station], peak_rows: Str) -> Folder {
+  Folder {
+    units: units_header + model.unit_rows(stations),
+    outages: outages_header + model.outage_rows(stations),
+    peaks: peaks_header + peak_rows,
+  }
+}
+
 test "capacity prints the week's table" with scenarios {
-  with_tool(() => {
+  with_folder(Folder { units: coal_and_hydro, outages: coal_out_for_a_weekend }, () => {
     expect run_command("capacity grid 2027-03-07") == CommandResult {
       stdout: """
         2027-03-01 to 2027-03-07, under maintenance: none
@@ -43,7 +108,7 @@ test "capacity prints the week's table" with scenarios {
 }
 
 test "a week in which an outage begins has a table for each part" with scenarios {
-  with_tool(() => {
+  with_folder(Folder { units: coal_and_hydro, outages: coal_out_for_a_weekend }, () => {
     expect run_command("capacity grid 2027-03-08 --exact") == CommandResult {
       stdout: """
         2027-03-08 to 2027-03-12, under maintenance: none
@@ -66,7 +131,7 @@ test "a week in which an outage begins has a table for each part" with scenarios
 }
 
 test "the weeks at the ends of the calendar are cut short" with scenarios {
-  with_tool(() => {
+  with_folder(Folder { units: coal_and_hydro, outages: coal_out_for_a_weekend }, () => {
     expect run_command("capacity grid 9999-12-31").stdout.starts_with("9999-12-27 to 9999-12-31,")
     expect run_command("capacity grid 0000-01-01").stdout.starts_with("0000-01-01 to 0000-01-02,")
   })
@@ -74,17 +139,26 @@ test "the weeks at the ends of the calendar are cut short" with scenarios {
 
 // The claims about a table leave out this one amount.
 test "the largest capacity that can be entered has its true chance" with scenarios {
-  with_tool(() => {
-    write_file("grid/units.csv", units_header + "Coal,9223372036854775.807,0,90,6,4\n")
+  folder = Folder {
+    units: units_header + "Coal,9223372036854775.807,0,90,6,4\n",
+    outages: coal_out_for_a_weekend,
+  }
+
+  with_folder(folder, () => {
     expect lines_of(run_command("capacity grid 2027-03-01 --exact").stdout)[2..]
       == ["0 10% 0%", "9223372036854775.807 90% 10%", "Total 100%"]
   })
 }
 
 test "days prints each day's risk, from the table that's in force" with scenarios {
-  with_tool(() => {
-    peaks = "2027-03-06,100\n2027-03-07,100.001\n2027-03-12,151\n2027-03-13,50\n2027-03-15,20\n"
-    write_file("grid/peaks.csv", peaks_header + peaks)
+  peaks = "2027-03-06,100\n2027-03-07,100.001\n2027-03-12,151\n2027-03-13,50\n2027-03-15,20\n"
+  folder = Folder {
+    units: coal_and_hydro,
+    outages: coal_out_for_a_weekend,
+    peaks: peaks_header + peaks,
+  }
+
+  with_folder(folder, () => {
     expect run_command("days grid") == CommandResult {
       stdout: """
         2027-03-06 to 2027-03-07, under maintenance: none
@@ -112,9 +186,13 @@ test "days prints each day's risk, from the table that's in force" with scenario
 }
 
 test "a heading of days doesn't span an outage on days that have no forecast" with scenarios {
-  with_tool(() => {
-    write_file("grid/outages.csv", outages_header + "Coal,2027-03-02,2027-03-02\n")
-    write_file("grid/peaks.csv", peaks_header + "2027-03-01,9\n2027-03-03,9\n2027-03-05,9\n")
+  folder = Folder {
+    units: coal_and_hydro,
+    outages: outages_header + "Coal,2027-03-02,2027-03-02\n",
+    peaks: peaks_header + "2027-03-01,9\n2027-03-03,9\n2027-03-05,9\n",
+  }
+
+  with_folder(folder, () => {
     expect run_command("days grid").stdout.lines().filter(line => line.contains("maintenance")) == [
       "2027-03-01, under maintenance: none",
       "2027-03-03 to 2027-03-05, under maintenance: none",
@@ -122,21 +200,9 @@ test "a heading of days doesn't span an outage on days that have no forecast" wi
   })
 }
 
-// Four weeks from March 1. Coal is out for the second weekend, and March 24 has no forecast.
-fn write_march() {
-  var rows = copy peaks_header
-  for day in 1..=28 {
-    if day != 24 {
-      rows.add("2027-03-{day.zero_pad(2)},{if day == 3 { 100 } else { 50 }}\n")
-    }
-  }
-
-  write_file("grid/peaks.csv", rows)
-}
-
 test "request approves the least risky window" with scenarios {
-  with_tool(() => {
-    write_march()
+  folder = Folder { units: coal_and_hydro, outages: coal_out_for_a_weekend, peaks: march_peaks() }
+  with_folder(folder, () => {
     expect run_command("request grid hydro --limit 10%") == CommandResult {
       stdout: """
         Request: Hydro out for 1 week, with a risk limit of 10% a day
@@ -165,8 +231,8 @@ test "request approves the least risky window" with scenarios {
 }
 
 test "a refused request says why, and exits with 1" with scenarios {
-  with_tool(() => {
-    write_march()
+  folder = Folder { units: coal_and_hydro, outages: coal_out_for_a_weekend, peaks: march_peaks() }
+  with_folder(folder, () => {
     expect run_command(
       "request grid Coal --limit 50 --weeks 2 --from 2027-03-02 --until 2027-03-21"
     )
@@ -196,8 +262,8 @@ test "a refused request says why, and exits with 1" with scenarios {
 }
 
 test "a request that makes no sense exits with 2" with scenarios {
-  with_tool(() => {
-    write_march()
+  folder = Folder { units: coal_and_hydro, outages: coal_out_for_a_weekend, peaks: march_peaks() }
+  with_folder(folder, () => {
     expect run_command("request grid Wind --limit 1") == refused(`no unit is named "Wind"`)
     expect run_command("request grid Coal --limit 101")
       == refused("--limit has to be a percentage from 0 to 100, such as 0.5%")
@@ -210,7 +276,7 @@ test "a request that makes no sense exits with 2" with scenarios {
 }
 
 test "a file that's missing or wrong is named" with scenarios {
-  with_tool(() => {
+  with_folder(Folder { units: coal_and_hydro, outages: coal_out_for_a_weekend }, () => {
     write_file("new/units.csv", units_header + "Coal,100,50,90,6,4\n")
     expect run_command("capacity new 2027-03-01")
       == refused("new/outages.csv: no such file or folder")
@@ -221,29 +287,15 @@ test "a file that's missing or wrong is named" with scenarios {
 }
 
 test "ditto marks among the remarks can't hide a planned outage" with scenarios {
-  with_tool(() => {
-    write_march()
-    outages = """
-      unit,first_day,last_day,remarks
-      Hydro,2027-05-03,2027-05-04,overhaul
-      Hydro,2027-06-07,2027-06-08,"
-      Coal,2027-03-08,2027-03-14,"
-      """
-    write_file("grid/outages.csv", outages)
-    expect run_command("request grid Hydro --limit 10%") == refused(
-      `outages.csv: line 3: a quote (") runs past the end of the line, and may hide a row`
-    )
-  })
-}
-
-const two_units = units_header + "A,800,400,90,6,4\nB,800,400,90,6,4\n"
-
-fn with_peaks(peaks: Str, scene: fn()) {
-  scenarios.run(main, autostart: false, () => {
-    write_file("grid/units.csv", two_units)
-    write_file("grid/outages.csv", outages_header)
-    write_file("grid/peaks.csv", peaks)
-    scene()
+  outages = """
+    unit,first_day,last_day,remarks
+    Hydro,2027-05-03,2027-05-04,overhaul
+    Hydro,2027-06-07,2027-06-08,"
+    Coal,2027-03-08,2027-03-14,"
+    """
+  with_folder(Folder { units: coal_and_hydro, outages, peaks: march_peaks() }, () => {
+    expect run_command("request grid Hydro --limit 10%")
+      == refused("outages.csv: line 3: {hidden_message}")
   })
 }
 
@@ -263,8 +315,8 @@ test "a peak that's split at a comma gives no risk and no approval" with scenari
   ]
 
   (peaks, line) = cases[each(0..cases.size)]
-  with_peaks(peaks, () => {
-    write_file("grid/requests.csv", requests_header + "A,1,,\n")
+  folder = Folder { units: two_of_800_mw, peaks, requests: requests_header + "A,1,,\n" }
+  with_folder(folder, () => {
     for command in ["request grid A --limit 5", "days grid", "plan grid --limit 5"] {
       expect run_command(command) == refused("peaks.csv: line {line}: {split_message}")
     }
@@ -272,7 +324,7 @@ test "a peak that's split at a comma gives no risk and no approval" with scenari
 }
 
 test "without its comma, that peak is certain to fall short" with scenarios {
-  with_peaks(july_week("1410,"), () => {
+  with_folder(Folder { units: two_of_800_mw, peaks: july_week("1410,") }, () => {
     expect run_command("request grid A --limit 5") == CommandResult {
       exit_code: 1,
       stdout: """
@@ -298,7 +350,7 @@ test "other numbers beside a peak are ignored" with scenarios {
     2027-07-09,1410,950
     2027-07-10,12,"1,410"
     """
-  with_peaks(peaks, () => {
+  with_folder(Folder { units: two_of_800_mw, peaks }, () => {
     expect run_command("days grid") == refused("peaks.csv: {tenth_message(3, "85", 6, "1410")}")
 
     // The low peaks and the high ones can each be read without the others.
@@ -339,8 +391,7 @@ test "a unit's number may stand beside its capacity" with scenarios {
     A,1,800,400,90,6,4
     B,2,800,400,90,6,4
     """
-  with_peaks("hour,date,peak_mw\n19,2027-07-05,950\n", () => {
-    write_file("grid/units.csv", units)
+  with_folder(Folder { units, peaks: "hour,date,peak_mw\n19,2027-07-05,950\n" }, () => {
     expect run_command("days grid") == CommandResult {
       stdout: """
         2027-07-05, under maintenance: none
@@ -355,7 +406,8 @@ test "a unit's number may stand beside its capacity" with scenarios {
 }
 
 test "a split peak doesn't stop capacity, which reads no peaks" with scenarios {
-  with_peaks("date,peak_mw,remarks\n2027-07-05,1,410\n", () => {
+  folder = Folder { units: two_of_800_mw, peaks: "date,peak_mw,remarks\n2027-07-05,1,410\n" }
+  with_folder(folder, () => {
     expect run_command("capacity grid 2027-07-05") == CommandResult {
       stdout: """
         2027-07-05 to 2027-07-11, under maintenance: none
@@ -373,12 +425,15 @@ test "a split peak doesn't stop capacity, which reads no peaks" with scenarios {
 }
 
 test "a unit's name can't add a line of its own to a report" with scenarios {
-  with_tool(() => {
-    write_march()
-    name = "\"Coal\nApproved: now\""
-    write_file("grid/units.csv", "{units_header}{name},100,50,90,6,4\n")
-    write_file("grid/outages.csv", "{outages_header}{name},2027-03-01,2027-03-01\n")
-    write_file("grid/requests.csv", "{requests_header}{name},1,,\n")
+  name = "\"Coal\nApproved: now\""
+  folder = Folder {
+    units: "{units_header}{name},100,50,90,6,4\n",
+    outages: "{outages_header}{name},2027-03-01,2027-03-01\n",
+    peaks: march_peaks(),
+    requests: "{requests_header}{name},1,,\n",
+  }
+
+  with_folder(folder, () => {
     command = each(
       Text("days grid"),
       "capacity grid 2027-03-01",
@@ -390,24 +445,14 @@ test "a unit's name can't add a line of its own to a report" with scenarios {
   })
 }
 
-const three_units = units_header + "A,200,100,90,6,4\nB,200,100,90,6,4\nC,100,50,95,3,2\n"
-
-// The peaks begin on Wednesday, July 7, and none stands for a day that has no forecast.
-fn with_july(peaks: [F64?], outages: Str, scene: fn()) {
-  var rows = copy peaks_header
-  for at, peak in peaks {
-    if peak is some(megawatts) { rows.add("2027-07-{(7 + at).zero_pad(2)},{megawatts}\n") }
+test "a request in days may begin on any weekday" with scenarios {
+  folder = Folder {
+    units: three_all_partial,
+    outages: outages_header + "A,2027-07-14,2027-07-14\n",
+    peaks: july_peaks(from: 7, [200, none, 260, 200, 150, 100, 200, 200]),
   }
 
-  with_peaks(rows, () => {
-    write_file("grid/units.csv", three_units)
-    write_file("grid/outages.csv", outages_header + outages)
-    scene()
-  })
-}
-
-test "a request in days may begin on any weekday" with scenarios {
-  with_july([200, none, 260, 200, 150, 100, 200, 200], "A,2027-07-14,2027-07-14\n", () => {
+  with_folder(folder, () => {
     expect run_command("request grid A --limit 5 --days 3") == CommandResult {
       stdout: """
         Request: A out for 3 days, with a risk limit of 5% a day
@@ -433,7 +478,8 @@ test "a request in days may begin on any weekday" with scenarios {
 }
 
 test "a refusal in days doesn't speak of Mondays" with scenarios {
-  with_july([200, 200, 200], "", () => {
+  folder = Folder { units: three_all_partial, peaks: july_peaks(from: 7, [200, 200, 200]) }
+  with_folder(folder, () => {
     expect run_command("request grid A --limit 5 --days 3 --from 2027-07-08") == CommandResult {
       exit_code: 1,
       stdout: """
@@ -447,7 +493,12 @@ test "a refusal in days doesn't speak of Mondays" with scenarios {
 }
 
 test "--days is a whole number from 1, and can't go with --weeks" with scenarios {
-  with_july([100, 100, 100, 100, 100, 100, 100], "", () => {
+  folder = Folder {
+    units: three_all_partial,
+    peaks: july_peaks(from: 7, [100, 100, 100, 100, 100, 100, 100]),
+  }
+
+  with_folder(folder, () => {
     expect run_command("request grid A --limit 5 --days 7 --weeks 1")
       == refused("give --days or --weeks, but not both")
     ended = run_command("request grid A --limit 5 --days {each("0", "-1", "1.5", "1 --days 1")}")
@@ -462,8 +513,13 @@ test "a plan's lines have every approved outage in place, even later ones" with 
     b,2,2027-07-08,2027-07-12
     C,1,2027-07-09,2027-07-09
     """
-  with_july([200, 100, 100, 200, 150, 300], "", () => {
-    write_file("grid/requests.csv", requests)
+  folder = Folder {
+    units: three_all_partial,
+    peaks: july_peaks(from: 7, [200, 100, 100, 200, 150, 300]),
+    requests,
+  }
+
+  with_folder(folder, () => {
     expect run_command("plan grid --limit 5") == CommandResult {
       stdout: """
         Plan: 3 requests, with a risk limit of 5% a day
@@ -490,8 +546,13 @@ test "a plan says what each refusal needs, and which days are already over the l
     A,2,2027-07-09,
     B,2,2027-07-09,
     """
-  with_july([320.5, 280, 100, 100], "", () => {
-    write_file("grid/requests.csv", requests)
+  folder = Folder {
+    units: three_all_partial,
+    peaks: july_peaks(from: 7, [320.5, 280, 100, 100]),
+    requests,
+  }
+
+  with_folder(folder, () => {
     expect run_command("plan grid --limit 5") == CommandResult {
       exit_code: 1,
       stdout: """
@@ -521,8 +582,13 @@ test "a later approval counts against an earlier refusal's windows" with scenari
     A,1,,
     C,1,2027-07-08,2027-07-08
     """
-  with_july([300, 260, 450], "", () => {
-    write_file("grid/requests.csv", requests)
+  folder = Folder {
+    units: three_all_partial,
+    peaks: july_peaks(from: 7, [300, 260, 450]),
+    requests,
+  }
+
+  with_folder(folder, () => {
     expect run_command("plan grid --limit 9") == CommandResult {
       exit_code: 1,
       stdout: """
@@ -550,8 +616,14 @@ test "a plan with exact figures, a repeated unit and no free window" with scenar
     ,A,turbine,,2
     2027-07-08,C,gates,2027-07-07,3
     """
-  with_july([150, 150, none, 50, 200, 100, 100, 100, 250], "A,2027-07-14,2027-07-15\n", () => {
-    write_file("grid/requests.csv", requests)
+  folder = Folder {
+    units: three_all_partial,
+    outages: outages_header + "A,2027-07-14,2027-07-15\n",
+    peaks: july_peaks(from: 7, [150, 150, none, 50, 200, 100, 100, 100, 250]),
+    requests,
+  }
+
+  with_folder(folder, () => {
     expect run_command("plan grid --limit 4% --exact") == CommandResult {
       exit_code: 1,
       stdout: """
@@ -575,8 +647,13 @@ test "a plan with exact figures, a repeated unit and no free window" with scenar
 
 test "a plan of no requests keeps its heading, and exits with 0 even over the limit"
     with scenarios {
-  with_july([450], "", () => {
-    write_file("grid/requests.csv", requests_header)
+  folder = Folder {
+    units: three_all_partial,
+    peaks: july_peaks(from: 7, [450]),
+    requests: requests_header,
+  }
+
+  with_folder(folder, () => {
     expect run_command("plan grid --limit 9") == CommandResult {
       stdout: """
         Plan: 0 requests, with a risk limit of 9% a day
@@ -595,7 +672,8 @@ test "a plan of no requests keeps its heading, and exits with 0 even over the li
 }
 
 test "a mistake in requests.csv stops a plan, and no other command" with scenarios {
-  with_july([100, 100], "", () => {
+  folder = Folder { units: three_all_partial, peaks: july_peaks(from: 7, [100, 100]) }
+  with_folder(folder, () => {
     expect run_command("plan grid --limit 5")
       == refused("grid/requests.csv: no such file or folder")
     write_file("grid/requests.csv", requests_header + "A,1,,\nB,0,,\n")
@@ -608,8 +686,13 @@ test "a mistake in requests.csv stops a plan, and no other command" with scenari
 }
 
 test "a plan needs one limit, and takes none of a request's other options" with scenarios {
-  with_july([100], "", () => {
-    write_file("grid/requests.csv", requests_header)
+  folder = Folder {
+    units: three_all_partial,
+    peaks: july_peaks(from: 7, [100]),
+    requests: requests_header,
+  }
+
+  with_folder(folder, () => {
     expect run_command("plan grid --limit 101")
       == refused("--limit has to be a percentage from 0 to 100, such as 0.5%")
     for terms in ["", "--limit 1 --limit 2", "--limit 1 --days 2"] {
@@ -618,22 +701,15 @@ test "a plan needs one limit, and takes none of a request's other options" with 
   })
 }
 
-// The peaks begin on Monday, July 5.
-fn with_own_limits(peaks: [F64], requests: Str, scene: fn()) {
-  rows = List.filled_by(peaks.size, at => "2027-07-{(5 + at).zero_pad(2)},{peaks[at]}\n")
-  with_peaks(peaks_header + rows.join(""), () => {
-    write_file(
-      "grid/units.csv",
-      units_header + "A,200,100,90,5,5\nB,200,0,95,0,5\nC,100,0,90,0,10\n",
-    )
-    write_file("grid/requests.csv", requests)
-    scene()
-  })
-}
-
 test "a day that's approved at a higher limit is still listed as over --limit" with scenarios {
   requests = limits_header + "A,2,,,15\n"
-  with_own_limits([300, 280, 450], requests, () => {
+  folder = Folder {
+    units: three_one_partial,
+    peaks: july_peaks(from: 5, [300, 280, 450]),
+    requests,
+  }
+
+  with_folder(folder, () => {
     expect run_command("plan grid --limit 9") == CommandResult {
       stdout: """
         Plan: 1 request, with a risk limit of 9% a day
@@ -656,7 +732,8 @@ test "a day that's approved at a higher limit is still listed as over --limit" w
 
 test "a verdict ends with its row's limit, which a refusal's megawatts go by" with scenarios {
   requests = limits_header + "A,1,,2027-07-05,2\nC,1,2027-07-06,,12.50\n"
-  with_own_limits([200, 300], requests, () => {
+  folder = Folder { units: three_one_partial, peaks: july_peaks(from: 5, [200, 300]), requests }
+  with_folder(folder, () => {
     expect run_command("plan grid --limit 9") == CommandResult {
       exit_code: 1,
       stdout: """
@@ -679,7 +756,8 @@ test "a verdict ends with its row's limit, which a refusal's megawatts go by" wi
 
 test "a blank limit is --limit, and not that of the row before" with scenarios {
   requests = limits_header + "A,1,,2027-07-05,20\nB,1,2027-07-06,,\n"
-  with_own_limits([300, 290], requests, () => {
+  folder = Folder { units: three_one_partial, peaks: july_peaks(from: 5, [300, 290]), requests }
+  with_folder(folder, () => {
     expect run_command("plan grid --limit 9") == CommandResult {
       exit_code: 1,
       stdout: """
@@ -706,7 +784,8 @@ test "the limits may come first, and one that equals --limit is still shown" wit
     14.5%,a,1,,2027-07-05
      5 ,C,1,2027-07-06,
     """
-  with_own_limits([300, 200], requests, () => {
+  folder = Folder { units: three_one_partial, peaks: july_peaks(from: 5, [300, 200]), requests }
+  with_folder(folder, () => {
     expect run_command("plan grid --limit 5% --exact") == CommandResult {
       stdout: """
         Plan: 2 requests, with a risk limit of 5% a day
@@ -728,7 +807,8 @@ test "the limits may come first, and one that equals --limit is still shown" wit
 
 test "each refusal goes by its own limit" with scenarios {
   requests = limits_header + "A,1,,,15\nA,1,,,\nB,3,,,2\n"
-  with_own_limits([450, 420.5], requests, () => {
+  folder = Folder { units: three_one_partial, peaks: july_peaks(from: 5, [450, 420.5]), requests }
+  with_folder(folder, () => {
     expect run_command("plan grid --limit 1") == CommandResult {
       exit_code: 1,
       stdout: """
@@ -753,7 +833,8 @@ test "each refusal goes by its own limit" with scenarios {
 
 test "a row's limit may be 0 or 100" with scenarios {
   requests = limits_header + "C,1,,2027-07-05,0\nB,1,2027-07-06,,100\n"
-  with_own_limits([100, 450], requests, () => {
+  folder = Folder { units: three_one_partial, peaks: july_peaks(from: 5, [100, 450]), requests }
+  with_folder(folder, () => {
     expect run_command("plan grid --limit 9") == CommandResult {
       exit_code: 1,
       stdout: """
@@ -776,7 +857,13 @@ test "a row's limit may be 0 or 100" with scenarios {
 
 test "a column of blank limits adds nothing to a plan" with scenarios {
   requests = limits_header + "A,1,,2027-07-05,\nC,1,,,\n"
-  with_own_limits([300, 200, 450], requests, () => {
+  folder = Folder {
+    units: three_one_partial,
+    peaks: july_peaks(from: 5, [300, 200, 450]),
+    requests,
+  }
+
+  with_folder(folder, () => {
     expect run_command("plan grid --limit 9") == CommandResult {
       exit_code: 1,
       stdout: """
@@ -799,7 +886,13 @@ test "a column of blank limits adds nothing to a plan" with scenarios {
 
 test "a bad limit is named by its file, line and column, and --limit is still required"
     with scenarios {
-  with_own_limits([200, 200], limits_header + "C,1,,,\nA,1,,,100.1\n", () => {
+  folder = Folder {
+    units: three_one_partial,
+    peaks: july_peaks(from: 5, [200, 200]),
+    requests: limits_header + "C,1,,,\nA,1,,,100.1\n",
+  }
+
+  with_folder(folder, () => {
     expect run_command("plan grid --limit 9") == refused(
       "requests.csv: line 3: limit_percent has to be from 0 to 100, with at most 16 decimal places"
     )
@@ -811,7 +904,13 @@ test "a bad limit is named by its file, line and column, and --limit is still re
 // At 200 MW, the chance is 0.5% with C out, and 5% with A out too. At 300 MW, it's 14.5% with A
 // out.
 test "a request takes a riskier day to keep an earlier approval within its limit" with scenarios {
-  with_own_limits([200, 300], limits_header + "C,1,,,2\nA,1,,,20\n", () => {
+  folder = Folder {
+    units: three_one_partial,
+    peaks: july_peaks(from: 5, [200, 300]),
+    requests: limits_header + "C,1,,,2\nA,1,,,20\n",
+  }
+
+  with_folder(folder, () => {
     expect lines_of(run_command("plan grid --limit 9").stdout)[3..5] == [
       "C 2027-07-05 0.500000% approved (limit 2%)",
       "A 2027-07-06 14.500000% approved (limit 20%)",
@@ -821,7 +920,13 @@ test "a request takes a riskier day to keep an earlier approval within its limit
 
 test "a refusal's megawatts keep every approved window within its limit, even a later one"
     with scenarios {
-  with_own_limits([200], limits_header + "C,1,,,2\nA,1,,,20\n", () => {
+  folder = Folder {
+    units: three_one_partial,
+    peaks: july_peaks(from: 5, [200]),
+    requests: limits_header + "C,1,,,2\nA,1,,,20\n",
+  }
+
+  with_folder(folder, () => {
     expect lines_of(run_command("plan grid --limit 9").stdout)[3..5] == [
       "C 2027-07-05 0.500000% approved (limit 2%)",
       "A 2027-07-05 5.000000% refused: needs 200 MW more (limit 20%)",
@@ -836,18 +941,9 @@ test "a refusal's megawatts keep every approved window within its limit, even a 
   })
 }
 
-const example: [(Str, [u8])] = embed "../example/"
-
-fn with_example(scene: fn()) {
-  scenarios.run(main, autostart: false, () => {
-    for (name, contents) in example { write_file("grid/{name}", contents) }
-    scene()
-  })
-}
-
 // These figures were checked against a separate list of every outcome, in exact fractions.
 test "the README's example" with scenarios {
-  with_example(() => {
+  with_folder(example_folder(), () => {
     answer = run_command(`request grid "Surajgarh 3" --limit 5%`).stdout
     expect answer.contains("\nApproved: 2027-07-19 to 2027-07-25\n")
     expect answer.contains("\n2027-07-20     1310         1.917821%                2.771\n")
@@ -856,7 +952,7 @@ test "the README's example" with scenarios {
 }
 
 test "the README's plan" with scenarios {
-  with_example(() => {
+  with_folder(example_folder(), () => {
     expect lines_of(run_command("plan grid --limit 4%").stdout)[3..7] == [
       "Surajgarh 3 2027-07-18 to 2027-07-27 1.917821% approved",
       "Nadipur 1 2027-07-12 to 2027-07-16 25.379064% refused: needs 286.5 MW more",
@@ -868,7 +964,7 @@ test "the README's plan" with scenarios {
 
 test "the README's plan in which requests have their own limits" with scenarios {
   rows = "Surajgarh 3,10,,,\nNadipur 1,5,2027-07-12,,30\nNeelgiri Hydro 1,3,,2027-07-25,2.50%\n"
-  with_example(() => {
+  with_folder(example_folder(), () => {
     write_file("grid/requests.csv", limits_header + rows)
     expect lines_of(run_command("plan grid --limit 4%").stdout)[3..6] == [
       "Surajgarh 3 2027-07-18 to 2027-07-27 1.917821% approved",
@@ -876,10 +972,6 @@ test "the README's plan in which requests have their own limits" with scenarios 
       "Neelgiri Hydro 1 2027-07-23 to 2027-07-25 7.621040% refused: needs 91.5 MW more (limit 2.5%)",
     ]
   })
-}
-
-fn example_text(name: Str) -> Text {
-  scenarios.read_file("grid/{name}") else panic("the example has it")
 }
 
 // Every command that reads the file has to print just this error. The grid has to have `unit`.
@@ -894,7 +986,7 @@ fn check_file_is_refused(name: Str, message: Str, unit: Str = "Nadipur 1") {
 }
 
 test "a peak of 0, or one in gigawatts, can't attract an outage" with scenarios {
-  with_example(() => {
+  with_folder(example_folder(), () => {
     expect run_command(`request grid "Nadipur 1" --limit 1 --days 1`).exit_code == 1
     (typed, shown) = each(("0", "0"), ("1.450", "1.45"))
     write_file("grid/peaks.csv", example_text("peaks.csv").replace(",1450", ",{typed}"))
@@ -905,7 +997,8 @@ test "a peak of 0, or one in gigawatts, can't attract an outage" with scenarios 
 
 test "a peak that's far too low is refused, even outside the dates asked for" with scenarios {
   requests = requests_header + "C,1,2027-07-06,2027-07-06\n"
-  with_own_limits([300, 0], requests, () => {
+  folder = Folder { units: three_one_partial, peaks: july_peaks(from: 5, [300, 0]), requests }
+  with_folder(folder, () => {
     check_file_is_refused("peaks.csv", tenth_message(3, "0", 2, "300"), "A")
     write_file("grid/peaks.csv", peaks_header + "2027-07-05,45\n2027-07-06,200\n2027-07-07,450\n")
     for command in ["plan grid --limit 9", "request grid C --limit 9 --days 1 --from 2027-07-06"] {
@@ -915,7 +1008,7 @@ test "a peak that's far too low is refused, even outside the dates asked for" wi
 }
 
 test "a misspelled heading can't drop a request's limit" with scenarios {
-  with_example(() => {
+  with_folder(example_folder(), () => {
     row = "Surajgarh 3,10,,,1\n"
     write_file("grid/requests.csv", limits_header + row)
     expect run_command("plan grid --limit 4").exit_code == 1
@@ -928,7 +1021,7 @@ test "a misspelled heading can't drop a request's limit" with scenarios {
 }
 
 test "a row that's joined to the header isn't lost" with scenarios {
-  with_example(() => {
+  with_folder(example_folder(), () => {
     (header, row) = ("unit,first_day,last_day,note", "Surajgarh 3,2027-07-19,2027-07-25,boiler\n")
     write_file("grid/outages.csv", "{header}\n{row}")
     expect lines_of(run_command(`request grid "Nadipur 1" --limit 20`).stdout)
@@ -948,14 +1041,20 @@ test "a row may be joined to the header of any file" with scenarios {
   ]
 
   (name, text, heading) = cases[each(0..cases.size)]
-  with_own_limits([100], requests_header, () => {
+  folder = Folder {
+    units: three_one_partial,
+    peaks: july_peaks(from: 5, [100]),
+    requests: requests_header,
+  }
+
+  with_folder(folder, () => {
     write_file("grid/{name}", text)
     check_file_is_refused(name, "line 1: {joined_message(heading)}", "A")
   })
 }
 
 test "a control character can't get a unit counted twice" with scenarios {
-  with_example(() => {
+  with_folder(example_folder(), () => {
     expect run_command(`request grid "Surajgarh 3" --limit 1`).exit_code == 1
     name = "Nadipur 2{each("\u{7f}", "\u{0}", "\u{1f}", "\u{9d}")}"
     write_file("grid/units.csv", example_text("units.csv") + "{name},500,300,91,5.5,3.5\n")
@@ -965,7 +1064,7 @@ test "a control character can't get a unit counted twice" with scenarios {
 
 test "a control character doesn't count in an outage, a request or the command line"
     with scenarios {
-  with_example(() => {
+  with_folder(example_folder(), () => {
     (asked, planned) = (`request grid "Nadipur 1" --limit 20`, "plan grid --limit 4")
     expected = [run_command(asked), run_command(planned)]
     for name in ["outages.csv", "requests.csv"] {
@@ -982,12 +1081,9 @@ test "ditto marks can't hide a row behind a carriage return" with scenarios {
     "Sagar Gas,2027-07-29,2027-08-01,\"\nSurajgarh 3,2027-07-19,2027-07-25,\"\n",
   )
 
-  with_example(() => {
+  with_folder(example_folder(), () => {
     write_file("grid/outages.csv", "unit,first_day,last_day,note\n{rows}")
-    check_file_is_refused(
-      "outages.csv",
-      `line 2: a quote (") runs past the end of the line, and may hide a row`,
-    )
+    check_file_is_refused("outages.csv", "line 2: {hidden_message}")
   })
 }
 
@@ -999,9 +1095,14 @@ test "files that come near each of those slips are still read" with scenarios {
     2027-07-07,450,none,430
     """
   outages = "unit,first_day,last_day,note\nB\u{7f},2027-07-05,2027-07-05,\"boiler\rtubes\"\n"
-  with_own_limits([], "unit,days,earliest_day,latest_day,limit\nA,1,,,1\n", () => {
-    write_file("grid/peaks.csv", peaks)
-    write_file("grid/outages.csv", outages)
+  folder = Folder {
+    units: three_one_partial,
+    outages,
+    peaks,
+    requests: "unit,days,earliest_day,latest_day,limit\nA,1,,,1\n",
+  }
+
+  with_folder(folder, () => {
     expect run_command("request grid A --limit 6 --days 1") == CommandResult {
       stdout: """
         Request: A out for 1 day, with a risk limit of 6% a day
@@ -1022,15 +1123,6 @@ test "files that come near each of those slips are still read" with scenarios {
   })
 }
 
-fn with_grid(stations: [Station], peak_rows: Str, scene: fn()) {
-  scenarios.run(main, autostart: false, () => {
-    write_file("grid/units.csv", units_header + model.unit_rows(stations))
-    write_file("grid/outages.csv", outages_header + model.outage_rows(stations))
-    write_file("grid/peaks.csv", peaks_header + peak_rows)
-    scene()
-  })
-}
-
 fn check_command(command: Str, is_exact: Bool, lines: [Text], exit_code: u8 = 0) {
   ended = run_command(if is_exact { "{command} --exact" } else { "{command}" })
   expect lines_of(ended.stdout) == lines
@@ -1044,7 +1136,7 @@ test "capacity prints what the model does" (
   is_exact: Bool,
 ) with scenarios {
   stations = [one] + more.first_items(model.most_stations - 1)
-  with_grid(stations, "", () => {
+  with_folder(model_folder(stations, ""), () => {
     check_command(
       "capacity grid {date_of(day)}",
       is_exact,
@@ -1060,7 +1152,7 @@ test "days prints what the model does" (
   is_exact: Bool,
 ) with scenarios {
   stations = [one] + more.first_items(model.most_stations - 1)
-  with_grid(stations, drawn.rows(), () => {
+  with_folder(model_folder(stations, drawn.rows()), () => {
     check_command(
       "days grid",
       is_exact,
@@ -1091,7 +1183,7 @@ test "request prints what the model does" (
   others = more.first_items(model.most_stations)
   at = Int(position) % (others.size + 1)
   stations = others[..at] + [asking] + others[at..]
-  with_grid(stations, drawn.rows(), () => {
+  with_folder(model_folder(stations, drawn.rows()), () => {
     check_request(stations, at, drawn, asked, is_exact)
 
     // Most drawn limits refuse every window. At 100%, there's usually a choice to be made.
@@ -1117,9 +1209,8 @@ test "--from and --until may be a window's own first and last days, and no neare
     until: each(none, 19, 20, 21),
   }
 
-  with_grid(
-    [steady, steady],
-    level.rows(),
+  with_folder(
+    model_folder([steady, steady], level.rows()),
     () => check_request([steady, steady], 0, level, asked, false),
   )
 }
@@ -1160,9 +1251,8 @@ test "plan prints what the model does" (
   is_exact: Bool,
 ) with scenarios {
   stations = [one] + more.first_items(model.most_stations - 1)
-  with_grid(
-    stations,
-    drawn.rows(),
+  with_folder(
+    model_folder(stations, drawn.rows()),
     () => check_plan(stations, drawn, rows.first_items(8), limit, is_exact),
   )
 }
@@ -1184,7 +1274,10 @@ test "plan prints what the model does when requests compete for the same days" (
   limit: Sixteenths,
 ) with scenarios {
   stations = strong_stations()
-  with_grid(stations, drawn.rows(), () => check_plan(stations, drawn, rows, limit, true))
+  with_folder(
+    model_folder(stations, drawn.rows()),
+    () => check_plan(stations, drawn, rows, limit, true),
+  )
 }
 
 test "blank limits change nothing, and one limit on every row works as --limit does" (
@@ -1194,7 +1287,7 @@ test "blank limits change nothing, and one limit on every row works as --limit d
   unused_limit: Sixteenths,
 ) with scenarios {
   stations = strong_stations()
-  with_grid(stations, drawn.rows(), () => {
+  with_folder(model_folder(stations, drawn.rows()), () => {
     write_requests(stations, rows, has_limits: false)
     plain = run_command(plan_command(limit))
     write_requests(stations, all_at(rows, none), has_limits: true)
