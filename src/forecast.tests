@@ -1,5 +1,5 @@
 import ./helpers { units_of }
-import ./model { DayIndex, Station }
+import ./model { DayIndex, Sixteenths, Station }
 import ./quantities { Percent }
 
 type Fives = Int where 0 <= it <= 40
@@ -23,8 +23,6 @@ test "each day's risk agrees with a list of every outcome" (
     expect risk.missing.mul_int(model.certain) == outlook.denominator.mul_int(1000 * missing)
   }
 }
-
-type Sixteenths = Int where 0 <= it <= 16
 
 test "each day's need is the model's, however tightly it's bounded" (
   one: Station,

@@ -42,6 +42,12 @@ pub fn mistake_in<T: Owned>(text: Str, parse: fn(Str) -> T fails Mistake) -> Tex
 
 pub fn koradi() -> List<Unit> { input.read_units(units_header + "Koradi 8,660,400,90,6,4\n") }
 
+// With Gas out, the shortfall chance is 4% up to 50 MW, 10% up to 100 MW, and certain above that.
+pub fn gas_and_coal(outages: Str) -> List<Unit> {
+  units = input.read_units(units_header + "Gas,500,0,100,0,0\nCoal,100,50,90,6,4\n")
+  input.with_outages(units, outages_header + outages)
+}
+
 pub fn units_mistake(rows: Str) -> Text { mistake_in(units_header + rows, input.read_units) }
 
 pub fn peaks_mistake(text: Str) -> Text { mistake_in(text, input.read_peaks) }

@@ -4,8 +4,8 @@ import ./helpers { limits_header, outages_header, requests_header }
 import ./main {
   Folder, check_command, july_peaks, model_folder, refused, three_all_partial, with_folder,
 }
-import ./model { Forecast, Station }
-import ./model_output { Sixteenths, lines_of }
+import ./model { Forecast, Sixteenths, Station }
+import ./model_output { lines_of }
 import ./model_plan { Row }
 
 // ## Approvals and refusals

@@ -39,6 +39,9 @@ pub fn Station.is_away(self, day: Int) -> Bool {
 pub const most_stations = 4
 pub const certain = 256
 
+// A drawn limit, which is often just equal to a chance.
+pub type Sixteenths = Int where 0 <= it <= 16
+
 // Lists the megawatts and the chance, in 256ths, of every way that the stations could run.
 pub fn outcomes_on(stations: [Station], day: Int) -> List<(Int, Int)> {
   var outcomes: List<(Int, Int)> = [(0, certain)]

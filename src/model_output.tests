@@ -1,7 +1,7 @@
 // What each command should print, by the slow model. Like it, this calls none of the program's
 // code. A line has one space between its words, so the widths of the columns are left to the
 // examples.
-import ./model { Station, certain, date_of, outcomes_on, risk_on }
+import ./model { Sixteenths, Station, certain, date_of, outcomes_on, risk_on }
 
 pub fn lines_of(output: Str) -> List<Text> {
   output.lines().map(line => line.words().list().join(" "))
@@ -101,7 +101,6 @@ pub fn daily_risks(stations: [Station], peaks: [Int?], is_exact: Bool) -> List<T
 type Weeks = Int where 1 <= it <= 3
 type Days = Int where 1 <= it <= 15
 pub type Length = weeks(Weeks) | days(Days)
-pub type Sixteenths = Int where 0 <= it <= 16
 
 // These run from a little before the forecast to a little after it.
 type EarlyDay = Int where -1 <= it <= 15

@@ -1,6 +1,6 @@
 // What plan should print, written from the ticket's words. It calls none of the program's code.
-import ./model { Station, date_of, risk_on }
-import ./model_output { Sixteenths, day_lines, days_from, figure, percent, span }
+import ./model { Sixteenths, Station, date_of, risk_on }
+import ./model_output { day_lines, days_from, figure, percent, span }
 
 type Days = Int where 1 <= it <= 6
 

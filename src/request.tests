@@ -1,14 +1,10 @@
 import ./fleet { calendar }
-import ./helpers { date, outages_header, units_header, units_of }
-import ./input
+import ./helpers { date, gas_and_coal, units_of }
 import ./limits { Cap }
-import ./model { DayIndex, Station, date_of }
+import ./model { DayIndex, Sixteenths, Station, date_of }
 
-// With Gas out, the shortfall chance is 4% up to 50 MW, 10% up to 100 MW, and certain above that.
 fn ask_for_gas(peaks: [Peak], request: Request, outages: Str = "") -> Decision {
-  units = input.read_units(units_header + "Gas,500,0,100,0,0\nCoal,100,50,90,6,4\n")
-  planned = input.with_outages(units, outages_header + outages)
-  decide(planned, 0, peaks, request)
+  decide(gas_and_coal(outages), 0, peaks, request)
 }
 
 // The forecast begins on Monday, February 15.
@@ -120,7 +116,6 @@ test "a request in days may end on the calendar's last day, and no later" {
 }
 
 type Tens = Int where 0 <= it <= 4
-type Sixteenths = Int where 0 <= it <= 16
 
 test "the approved window is the one that the model picks" (
   asking: Station,
