@@ -2,7 +2,9 @@
 // commands. The others are in main_*.tests, by subject. The small grids' figures were worked out by
 // hand.
 import server/scenarios { CommandResult, run_command, write_file }
-import ./helpers { limits_header, outages_header, peaks_header, requests_header, units_header }
+import ./helpers {
+  date, limits_header, outages_header, peaks_header, requests_header, units_header,
+}
 import ./model { Station }
 import ./model_output { lines_of }
 
@@ -64,7 +66,8 @@ pub fn march_peaks() -> Text {
 pub fn july_peaks(from: Int, peaks: [F64?]) -> Text {
   var rows = copy peaks_header
   for at, peak in peaks {
-    if peak is some(megawatts) { rows.add("2027-07-{(from + at).zero_pad(2)},{megawatts}\n") }
+    day = date("2027-07-01").plus_days(from - 1 + at) else panic("it's in 2027")
+    if peak is some(megawatts) { rows.add("{day},{megawatts}\n") }
   }
 
   rows
@@ -95,6 +98,30 @@ pub fn model_folder(stations: [Station], peak_rows: Str) -> Folder {
 }
 
 // ## Every command
+
+test "the files are read as a spreadsheet saves them" with scenarios {
+  units = "\u{feff}Owner, Unit ,Capacity_MW,out_percent,partial_percent,full_percent,partial_mw\r\n"
+    + "State,\"Koyna, 1\", 67.5 ,4%,6%,90%,40\r\n,,,,,,\r\nState,Gas 2,100,10,0,90,0\r\n"
+  outages = "Last_Day,\"Work\r\nplanned\",UNIT,first_day\r\n"
+    + "2027-07-06,\"boiler\r\ntubes\",\"KOYNA,  1\",2027-07-06\r\n"
+  folder = Folder { units, outages, peaks: "peak_mw,date\r\n140,2027-07-05\r\n100,2027-07-06" }
+  with_folder(folder, () => {
+    expect run_command("days grid") == CommandResult {
+      stdout: """
+        2027-07-05, under maintenance: none
+        Date        Peak MW  Shortfall chance  Expected missing MW
+        2027-07-05      140        13.600000%                9.125
+
+        2027-07-06, under maintenance: Koyna, 1
+        Date        Peak MW  Shortfall chance  Expected missing MW
+        2027-07-06      100        10.000000%               10.000
+
+        Expected days of shortfall: 0.23600000 of 2
+
+        """,
+    }
+  })
+}
 
 test "a file that's missing or wrong is named" with scenarios {
   with_folder(Folder { units: coal_and_hydro, outages: coal_out_for_a_weekend }, () => {

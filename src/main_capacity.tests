@@ -1,8 +1,9 @@
 // The capacity command.
 import server/scenarios { CommandResult, run_command }
-import ./helpers { units_header }
+import ./helpers { outages_header, units_header }
 import ./main {
-  Folder, check_command, coal_and_hydro, coal_out_for_a_weekend, model_folder, with_folder,
+  Folder, check_command, coal_and_hydro, coal_out_for_a_weekend, model_folder, three_one_partial,
+  with_folder,
 }
 import ./model { DayIndex, Station, date_of }
 import ./model_output { lines_of }
@@ -40,6 +41,43 @@ test "a week in which an outage begins has a table for each part" with scenarios
         Available MW  Chance  Chance of less
                    0  2%      0%
                   50  98%     2%
+               Total  100%
+
+        """,
+    }
+  })
+}
+
+test "a day on which two outages overlap has a table of its own" with scenarios {
+  folder = Folder {
+    units: three_one_partial,
+    outages: outages_header + "C,2027-07-07,2027-07-20\nA,2027-06-28,2027-07-07\n",
+  }
+
+  with_folder(folder, () => {
+    expect run_command("capacity grid 2027-07-08 --exact") == CommandResult {
+      stdout: """
+        2027-07-05 to 2027-07-06, under maintenance: A
+        Available MW  Chance  Chance of less
+                   0  0.5%    0%
+                 100  4.5%    0.5%
+                 200  9.5%    5%
+                 300  85.5%   14.5%
+               Total  100%
+
+        2027-07-07, under maintenance: A, C
+        Available MW  Chance  Chance of less
+                   0  5%      0%
+                 200  95%     5%
+               Total  100%
+
+        2027-07-08 to 2027-07-11, under maintenance: C
+        Available MW  Chance  Chance of less
+                   0  0.25%   0%
+                 100  0.25%   0.25%
+                 200  9.25%   0.5%
+                 300  4.75%   9.75%
+                 400  85.5%   14.5%
                Total  100%
 
         """,

@@ -1,6 +1,6 @@
 // The days command.
 import server/scenarios { CommandResult, run_command }
-import ./helpers { outages_header, peaks_header }
+import ./helpers { outages_header, peaks_header, units_header }
 import ./main {
   Folder, check_command, coal_and_hydro, coal_out_for_a_weekend, model_folder, with_folder,
 }
@@ -54,6 +54,41 @@ test "a heading of days doesn't span an outage on days that have no forecast" wi
       "2027-03-01, under maintenance: none",
       "2027-03-03 to 2027-03-05, under maintenance: none",
     ]
+  })
+}
+
+test "a risk that's too small to show isn't printed as zero" with scenarios {
+  peaks = "2027-07-13,250\n2027-07-08,250\n2027-07-11,50\n2027-07-10,250.001\n" + "2027-07-12,450\n"
+  folder = Folder {
+    units: units_header + "A,200,0,99.999,0,0.001\nB,200,0,99.999,0,0.001\nFirm,50,0,100,0,0\n",
+    outages: outages_header + "B,2027-07-09,2027-07-09\nA,2027-07-13,2027-07-13\n",
+    peaks: peaks_header + peaks,
+  }
+
+  with_folder(folder, () => {
+    expect run_command("days grid") == CommandResult {
+      stdout: """
+        2027-07-08, under maintenance: none
+        Date        Peak MW  Shortfall chance  Expected missing MW
+        2027-07-08      250        <0.000001%               <0.001
+
+        2027-07-10 to 2027-07-11, under maintenance: none
+        Date        Peak MW  Shortfall chance  Expected missing MW
+        2027-07-10  250.001         0.002000%               <0.001
+        2027-07-11       50         0.000000%                0.000
+
+        2027-07-12, under maintenance: none
+        Date        Peak MW  Shortfall chance  Expected missing MW
+        2027-07-12      450         0.002000%                0.004
+
+        2027-07-13, under maintenance: A
+        Date        Peak MW  Shortfall chance  Expected missing MW
+        2027-07-13      250         0.001000%                0.002
+
+        Expected days of shortfall: 0.00005000 of 5
+
+        """,
+    }
   })
 }
 

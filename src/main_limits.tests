@@ -227,6 +227,35 @@ test "a request takes a riskier day to keep an earlier approval within its limit
   })
 }
 
+test "a request that can't move may be refused, though it's within its own limit" with scenarios {
+  folder = Folder {
+    units: three_one_partial,
+    peaks: july_peaks(from: 5, [200, 300]),
+    requests: limits_header + "C,1,,,2\nA,1,,,20\nB,1,,2027-07-05,20\n",
+  }
+
+  with_folder(folder, () => {
+    expect run_command("plan grid --limit 9") == CommandResult {
+      exit_code: 1,
+      stdout: """
+        Plan: 3 requests, with a risk limit of 9% a day
+
+        Unit  Window       Worst day  Verdict
+        C     2027-07-05   0.500000%  approved (limit 2%)
+        A     2027-07-06  14.500000%  approved (limit 20%)
+        B     2027-07-05  10.000000%  refused: needs 200 MW more (limit 20%)
+
+        Already over the limit:
+        Date        Peak MW  Shortfall chance  Expected missing MW
+        2027-07-06      300        14.500000%               20.000
+
+        Expected days of shortfall: 0.01700000 before, 0.15000000 after, of 2
+
+        """,
+    }
+  })
+}
+
 test "a refusal's megawatts keep every approved window within its limit, even a later one"
     with scenarios {
   folder = Folder {

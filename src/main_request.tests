@@ -3,7 +3,7 @@ import server/scenarios { CommandResult, run_command }
 import ./helpers { outages_header }
 import ./main {
   Folder, check_command, coal_and_hydro, coal_out_for_a_weekend, july_peaks, march_peaks,
-  model_folder, refused, three_all_partial, with_folder,
+  model_folder, refused, three_all_partial, three_one_partial, with_folder,
 }
 import ./model { Forecast, Station }
 import ./model_output { Asked }
@@ -34,6 +34,89 @@ test "request approves the least risky window" with scenarios {
         2027-03-19       50         4.000000%                2.000
         2027-03-20       50         4.000000%                2.000
         2027-03-21       50         4.000000%                2.000
+
+        """,
+    }
+  })
+}
+
+test "each window has its own verdict, and the earlier of two that tie is approved" with scenarios {
+  weeks: List<List<F64?>> = [
+    [100, 100, 100, none, 100, 100, 100],
+    [200, 200, 250, 200, 200, 200, 200],
+    [150, 150, 150, 150, 150, 150, 150],
+    [150, 200, 150, 150, 150, 150, 150],
+    List.filled(21, 100),
+  ]
+
+  peaks = july_peaks(from: 5, weeks.flat_map(week => week))
+  folder = Folder {
+    units: three_one_partial,
+    outages: outages_header + "A,2027-08-08,2027-08-08\n",
+    peaks,
+  }
+
+  with_folder(folder, () => {
+    expect run_command("request grid a --limit 5% --until 2027-08-14") == CommandResult {
+      stdout: """
+        Request: A out for 1 week, with a risk limit of 5% a day
+
+        Window                     Worst day  Expected days short  Verdict
+        2027-07-05 to 2027-07-11           -                    -  no forecast for 2027-07-08
+        2027-07-12 to 2027-07-18  14.500000%           0.44500000  over the limit on 2027-07-14
+        2027-07-19 to 2027-07-25   5.000000%           0.35000000  permitted
+        2027-07-26 to 2027-08-01   5.000000%           0.35000000  permitted
+        2027-08-02 to 2027-08-08   0.500000%           0.03500000  already out on 2027-08-08
+
+        Approved: 2027-07-19 to 2027-07-25
+
+        With A out:
+        Date        Peak MW  Shortfall chance  Expected missing MW
+        2027-07-19      150         5.000000%                3.000
+        2027-07-20      150         5.000000%                3.000
+        2027-07-21      150         5.000000%                3.000
+        2027-07-22      150         5.000000%                3.000
+        2027-07-23      150         5.000000%                3.000
+        2027-07-24      150         5.000000%                3.000
+        2027-07-25      150         5.000000%                3.000
+
+        """,
+    }
+  })
+}
+
+test "a tie on the days short goes to the window with less missing power" with scenarios {
+  weeks: List<F64?> = [100, 200, 100, 150, 100]
+  peaks = july_peaks(from: 5, weeks.flat_map(peak => List.filled(7, peak)))
+  command = "request grid C --limit 1 --weeks 2 --from 2027-07-06 --until 2027-08-01"
+  folder = Folder { units: three_one_partial, peaks }
+  with_folder(folder, () => {
+    expect run_command(command) == CommandResult {
+      stdout: """
+        Request: C out for 2 weeks, with a risk limit of 1% a day
+
+        Window                    Worst day  Expected days short  Verdict
+        2027-07-12 to 2027-07-25  0.500000%           0.05250000  permitted
+        2027-07-19 to 2027-08-01  0.500000%           0.05250000  permitted
+
+        Approved: 2027-07-19 to 2027-08-01
+
+        With C out:
+        Date        Peak MW  Shortfall chance  Expected missing MW
+        2027-07-19      100         0.250000%                0.250
+        2027-07-20      100         0.250000%                0.250
+        2027-07-21      100         0.250000%                0.250
+        2027-07-22      100         0.250000%                0.250
+        2027-07-23      100         0.250000%                0.250
+        2027-07-24      100         0.250000%                0.250
+        2027-07-25      100         0.250000%                0.250
+        2027-07-26      150         0.500000%                0.500
+        2027-07-27      150         0.500000%                0.500
+        2027-07-28      150         0.500000%                0.500
+        2027-07-29      150         0.500000%                0.500
+        2027-07-30      150         0.500000%                0.500
+        2027-07-31      150         0.500000%                0.500
+        2027-08-01      150         0.500000%                0.500
 
         """,
     }

@@ -229,6 +229,19 @@ test "a row may be joined to the header of any file" with scenarios {
   })
 }
 
+test "a joined row is reported before a misspelled limit, and that before a repeated column"
+    with scenarios {
+  (requests, message) = each(
+    ("unit,Limit %,days,earliest_day,latest_dayA,1,1,,\n", joined_message("1")),
+    ("unit,Unit,days,Limit %\nA,A,1,1\n", limit_message("Limit %")),
+  )
+
+  folder = Folder { units: three_one_partial, peaks: july_peaks(from: 5, [200]), requests }
+  with_folder(folder, () => {
+    expect run_command("plan grid --limit 9") == refused("requests.csv: line 1: {message}")
+  })
+}
+
 // ## A unit that's listed twice
 
 test "a control character can't get a unit counted twice" with scenarios {
