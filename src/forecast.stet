@@ -6,7 +6,7 @@ import parallel
 import time { Date }
 import ./capacity { Risk, Span, Table, is_within }
 import ./fleet { Unit, all_as_scheduled, as_scheduled, fleet_weight, in_service }
-import ./limits { Limit, limit_on }
+import ./limits { DailyLimits, limit_on }
 import ./meaning { can_meet, is_need, over_outcomes, total_weight, unmet }
 import ./quantities { Kilowatts }
 import ./supply { Supply }
@@ -51,58 +51,59 @@ pub fn assess(units: [Unit], peaks: [Peak]) -> Outlook {
 // `power` is the least extra power that would bring the day within a limit.
 pub data Need { peak: Peak, power: Kilowatts }
 
-pub spec fn is_true_need(need: Need, units: [Unit], limit: Limit) -> Bool {
+pub spec fn is_true_need(need: Need, units: [Unit], limits: DailyLimits) -> Bool {
   is_need(
     need.power,
     in_service(units, need.peak.date),
     need.peak.demand,
-    limit_on(limit, need.peak.date),
+    limit_on(limits, need.peak.date),
   )
 }
 
-pub spec fn are_needs(found: [Need], units: [Unit], peaks: [Peak], limit: Limit) -> Bool {
-  found.map(need => need.peak) == peaks and every need in found { is_true_need(need, units, limit) }
+pub spec fn are_needs(found: [Need], units: [Unit], peaks: [Peak], limits: DailyLimits) -> Bool {
+  found.map(need => need.peak) == peaks
+    and every need in found { is_true_need(need, units, limits) }
 }
 
-pub spec fn needs_at_most(most: Int, units: [Unit], peak: Peak, limit: Limit) -> Bool {
+pub spec fn needs_at_most(most: Int, units: [Unit], peak: Peak, limits: DailyLimits) -> Bool {
   peak.demand <= most
-    or can_meet(in_service(units, peak.date), peak.demand - most, limit_on(limit, peak.date))
+    or can_meet(in_service(units, peak.date), peak.demand - most, limit_on(limits, peak.date))
 }
 
 // No day may need more than `most`. The smaller that is, the narrower the tables are.
 pub fn needs(
   units: [Unit],
   peaks: [Peak],
-  limit: Limit,
+  limits: DailyLimits,
   most: Kilowatts = Int.max_value(),
 ) -> List<Need> {
   claim result.size == peaks.size and every at, need in result { need.peak == peaks[at] }
   claim every need in result {
-    if needs_at_most(most, units, need.peak, limit) { is_true_need(need, units, limit) }
+    if needs_at_most(most, units, need.peak, limits) { is_true_need(need, units, limits) }
   }
 
-  findings = assess_with(Table.empty(), units, peaks, Search { limit, most })
+  findings = assess_with(Table.empty(), units, peaks, Search { limits, most })
   prove every at, finding in findings {
-    if needs_at_most(most, units, peaks[at], limit) {
+    if needs_at_most(most, units, peaks[at], limits) {
       is_need(
         finding.need,
         in_service(units, peaks[at].date),
         peaks[at].demand,
-        limit_on(limit, peaks[at].date),
+        limit_on(limits, peaks[at].date),
       )
     }
   } by {
-    idle_units_change_no_need(finding.need, units, peaks[at], Search { limit, most })
+    idle_units_change_no_need(finding.need, units, peaks[at], Search { limits, most })
   }
 
   findings.map(finding => Need { peak: finding.day.peak, power: finding.need })
 }
 
-data Search { limit: Limit, most: Kilowatts }
+data Search { limits: DailyLimits, most: Kilowatts }
 data Finding { day: Day, need: Kilowatts }
 
 // Every day is within this limit already.
-const no_search = Search { limit: Limit { own: 100 }, most: 0 }
+const no_search = Search { limits: DailyLimits { own: 100 }, most: 0 }
 
 // Neighboring days have nearly the same units in service, so their tables share most of the work.
 // This adds to `shared` the units that are the same on all of these days, and leaves the others to
@@ -165,7 +166,7 @@ fn look_up(combined: Table, peak: Peak, search: Search) -> Finding {
   claim result.day.peak == peak and comes_from(result.day, combined.supplies)
   claim is_found(result.need, combined.supplies, peak, search)
 
-  limit = search.limit.on(peak.date)
+  limit = search.limits.on(peak.date)
   proof meaning.less_can_be_met(
     combined.supplies,
     combined.serves.low,

@@ -34,7 +34,7 @@ test "each day's need is the model's, however tightly it's bounded" (
   peaks = drawn.map(((day, fives)) => Peak { date: model.date_of(day), demand: 5000 * fives })
   expected = drawn.map(((day, fives)) => 1000 * model.need(stations, day, 5 * fives, 16 * limit))
   for most in [expected.max() else 0, Int.max_value()] {
-    found = needs(units_of(stations), peaks, Limit { own: Percent(6.25) * limit }, most)
+    found = needs(units_of(stations), peaks, DailyLimits { own: Percent(6.25) * limit }, most)
     expect found.map(need => need.peak) == peaks
     expect found.map(need => Int(need.power)) == expected
   }

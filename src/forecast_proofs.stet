@@ -68,8 +68,8 @@ spec fn capacity_of(units: [Unit]) -> Int { units.sum(unit => unit.supply.full_p
 // The need is the true one, if that's no more than the search looks for.
 spec fn is_found(need: Int, supplies: [Supply], peak: Peak, search: Search) -> Bool {
   opaque
-  not can_meet(supplies, unmet(peak.demand, search.most), limit_on(search.limit, peak.date))
-    or is_need(need, supplies, peak.demand, limit_on(search.limit, peak.date))
+  not can_meet(supplies, unmet(peak.demand, search.most), limit_on(search.limits, peak.date))
+    or is_need(need, supplies, peak.demand, limit_on(search.limits, peak.date))
 }
 
 proof fn same_needs(
@@ -96,21 +96,21 @@ proof fn same_needs(
       one,
       other,
       unmet(peak.demand, search.most),
-      limit_on(search.limit, peak.date),
+      limit_on(search.limits, peak.date),
     )
   }
 }
 
 proof fn idle_units_change_no_need(need: Int, units: [Unit], peak: Peak, search: Search) {
   require is_found(need, all_as_scheduled(units, peak.date), peak, search)
-  require needs_at_most(search.most, units, peak, search.limit)
-  claim is_need(need, in_service(units, peak.date), peak.demand, limit_on(search.limit, peak.date))
+  require needs_at_most(search.most, units, peak, search.limits)
+  claim is_need(need, in_service(units, peak.date), peak.demand, limit_on(search.limits, peak.date))
 
   meaning.no_demand_is_never_short(in_service(units, peak.date))
   fleet.idle_units_meet_nothing(
     units,
     peak.date,
     unmet(peak.demand, search.most),
-    limit_on(search.limit, peak.date),
+    limit_on(search.limits, peak.date),
   )
 }

@@ -97,7 +97,7 @@ pub fn read_requests(units: [Unit], text: Str) -> List<Entry> {
     }
 
     if allowed.last < allowed.first { fail line.mistake("latest_day is before earliest_day") }
-    Entry { at, days, allowed, limit: optional_percent_in(line, "limit_percent") }
+    Entry { at, days, allowed, row_limit: optional_percent_in(line, "limit_percent") }
   })
 }
 

@@ -138,7 +138,7 @@ test "a mistake in the requests is refused, with its line" {
 // ## A request's own limit
 
 fn limit_in(cell: Str) -> Percent? {
-  read_requests(koradi(), "{limits_header}Koradi 8,1,,,{cell}\n")[0].limit
+  read_requests(koradi(), "{limits_header}Koradi 8,1,,,{cell}\n")[0].row_limit
 }
 
 test "a request's limit is written as for --limit, and 0 isn't a blank" {
@@ -193,7 +193,7 @@ test "a column that's headed as a limit is never ignored" (
       message: "line 2: two columns have the same name",
     }
   } else {
-    expect read_requests(koradi(), text)[0].limit == if is_blank { none } else { Percent(1) }
+    expect read_requests(koradi(), text)[0].row_limit == if is_blank { none } else { Percent(1) }
   }
 }
 

@@ -6,9 +6,13 @@ import ./quantities { Percent }
 // No day of the period may go over `percent`, whatever the request's own limit is.
 pub data Cap { period: Period, percent: Percent }
 
-pub data Limit { own: Percent, caps: List<Cap> = [] }
+// `own` is the request's own limit, which holds on any day that has no lower cap. Elsewhere, a
+// value of this type is named `limits`, and a `limit` is always one percentage.
+pub data DailyLimits { own: Percent, caps: List<Cap> = [] }
 
-pub spec fn limit_on(limit: Limit, date: Date) -> Percent { lowest_on(limit.own, limit.caps, date) }
+pub spec fn limit_on(limits: DailyLimits, date: Date) -> Percent {
+  lowest_on(limits.own, limits.caps, date)
+}
 
 spec fn lowest_on(own: Percent, caps: [Cap], date: Date) -> Percent {
   claim result <= own and every cap in caps {
@@ -22,7 +26,7 @@ spec fn lowest_on(own: Percent, caps: [Cap], date: Date) -> Percent {
   if covers(last.period, date) and last.percent < others { last.percent } else { others }
 }
 
-pub fn Limit.on(self, date: Date) -> Percent {
+pub fn DailyLimits.on(self, date: Date) -> Percent {
   claim result == limit_on(self, date)
 
   var lowest = @own

@@ -8,7 +8,7 @@ import ./figures { Precision }
 import ./fleet { Period, Unit, calendar, covers }
 import ./forecast { Peak }
 import ./input
-import ./limits { Limit }
+import ./limits { DailyLimits }
 import ./plan
 import ./quantities { Percent }
 import ./report
@@ -90,11 +90,11 @@ fn run_request(folder: Path, name: Str, terms: Terms, precision: Precision) -> O
   }
 }
 
-fn run_plan(folder: Path, limit: Percent, precision: Precision) -> Output {
+fn run_plan(folder: Path, plan_limit: Percent, precision: Precision) -> Output {
   units = read_fleet(folder)
   peaks = read_forecast(folder)
   entries = read_file(folder, "requests.csv", text => input.read_requests(units, text))
-  made = plan.make(units, peaks, entries, limit)
+  made = plan.make(units, peaks, entries, plan_limit)
   Output {
     text: report.season(made, precision),
     exit_code: if made.answers.all(answer => answer.outcome is :approved(_)) { 0 } else { 1 },
@@ -109,8 +109,8 @@ fn read_limit(text: Str) -> Percent {
 fn Terms.request(self) -> Request {
   // The request is judged by the length and the limit that were asked for.
   claim if succeeds {
-    quantities.read_percent(@limit) == result.limit.own
-      and result.limit.caps.is_empty()
+    quantities.read_percent(@limit) == result.limits.own
+      and result.limits.caps.is_empty()
       and match result.length {
         :weeks(count) => count == (@weeks else 1) and @days is none
         :days(count) => count == @days and @weeks is none
@@ -126,7 +126,7 @@ fn Terms.request(self) -> Request {
     }
   }
 
-  limit = Limit { own: read_limit(@limit) }
+  limits = DailyLimits { own: read_limit(@limit) }
   allowed = Period { first: @from else calendar.first, last: @until else calendar.last }
   if allowed.last < allowed.first { fail BadInput { message: "--until is before --from" } }
   if @days is not none and @weeks is not none {
@@ -134,7 +134,7 @@ fn Terms.request(self) -> Request {
   }
 
   length: Length = if @days is some(count) { :days(count) } else { :weeks(@weeks else 1) }
-  Request { length, allowed, limit }
+  Request { length, allowed, limits }
 }
 
 fn main() -> u8 {

@@ -13,8 +13,8 @@ pub data Row { position: u8, days: Days, dates: (AnyDay?, AnyDay?), limit: Sixte
 fn Row.unit(self, stations: [Station]) -> Int { Int(@position) % stations.size }
 
 // In 256ths.
-fn Row.limit_or(self, usual: Int) -> Int {
-  if @limit is some(own) { 16 * own } else { usual }
+fn Row.limit_or(self, plan_limit: Int) -> Int {
+  if @limit is some(own) { 16 * own } else { plan_limit }
 }
 
 fn Row.limit_cell(self) -> Text {

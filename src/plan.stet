@@ -6,12 +6,12 @@ import ./forecast { Day, Need, Outlook, Peak, are_needs, is_true }
 import ./quantities { Percent }
 import ./refusal { Refusal, is_cheapest }
 import ./request { fits, is_free_window, meets_limit }
-import ./schedule { Entry, Schedule, Turn, limit_among, stands }
+import ./schedule { Entry, Schedule, Turn, limits_among, stands }
 
 pub type Outcome = approved(Period) | refused(Refusal) | no_free_window
 
-// `name` is the unit's, and `limit` is the row's own, if it gives one.
-pub data Answer { name: Text, limit: Percent?, outcome: Outcome }
+// `name` is the unit's, and `row_limit` is none if the row gives no limit.
+pub data Answer { name: Text, row_limit: Percent?, outcome: Outcome }
 
 // `before` is without the approved outages, and `after` is with them.
 pub data Plan { finished: Schedule, answers: List<Answer>, before: Outlook, after: Outlook }
@@ -21,7 +21,7 @@ pub data Plan { finished: Schedule, answers: List<Answer>, before: Outlook, afte
 pub spec fn is_right(answer: Answer, turn: Turn, finished: Schedule) -> Bool {
   (at, asked) = (turn.entry.at, finished.request_for(turn.entry))
   unit = finished.units.get(at) else return false
-  answer.name == unit.name and answer.limit == turn.entry.limit and match answer.outcome {
+  answer.name == unit.name and answer.row_limit == turn.entry.row_limit and match answer.outcome {
     :approved(period) => turn.approved == period
     :refused(shown) => turn.approved is none
       and shown.need > 0
@@ -37,10 +37,10 @@ pub spec fn is_outlook_of(outlook: Outlook, units: [Unit], peaks: [Peak]) -> Boo
     and every day in outlook.days { is_true(day, outlook.denominator.value(), units) }
 }
 
-pub fn make(units: [Unit], peaks: [Peak], entries: [Entry], limit: Percent) -> Plan {
+pub fn make(units: [Unit], peaks: [Peak], entries: [Entry], plan_limit: Percent) -> Plan {
   claim result.finished.given == units
     and result.finished.peaks == peaks
-    and result.finished.limit == limit
+    and result.finished.plan_limit == plan_limit
   claim result.finished.turns.map(turn => turn.entry) == entries
   claim result.answers.size == entries.size and every i, answer in result.answers {
     is_right(answer, result.finished.turns[i], result.finished)
@@ -49,7 +49,7 @@ pub fn make(units: [Unit], peaks: [Peak], entries: [Entry], limit: Percent) -> P
   claim is_outlook_of(result.before, units, peaks)
     and is_outlook_of(result.after, result.finished.units, peaks)
 
-  var finished = Schedule(units, peaks, limit)
+  var finished = Schedule(units, peaks, plan_limit)
   for entry in entries { finished.add(entry) }
 
   answers = answers_for(finished)
@@ -66,17 +66,12 @@ fn answers_for(finished: Schedule) -> List<Answer> {
   var answers = List<Answer>()
   for turn in finished.turns {
     invariant every own, found in needs {
-      are_needs(
-        found,
-        finished.units,
-        finished.peaks,
-        limit_among(finished.turns, finished.limit, own),
-      )
+      are_needs(found, finished.units, finished.peaks, limits_among(finished.turns, own))
     }
 
-    limit = finished.request_for(turn.entry).limit
-    if turn.approved is none and not needs.has(limit.own) {
-      needs[limit.own] = forecast.needs(finished.units, finished.peaks, limit)
+    limits = finished.request_for(turn.entry).limits
+    if turn.approved is none and not needs.has(limits.own) {
+      needs[limits.own] = forecast.needs(finished.units, finished.peaks, limits)
     }
 
     answers.push(answer_to(turn, finished, needs))
@@ -86,10 +81,11 @@ fn answers_for(finished: Schedule) -> List<Answer> {
 }
 
 fn answer_to(turn: Turn, finished: Schedule, needs: Map<Percent, List<Need>>) -> Answer {
-  spec limit = finished.request_for(turn.entry).limit
-  proved require stands(turn, finished.units, finished.peaks, limit)
+  spec limits = finished.request_for(turn.entry).limits
+  proved require stands(turn, finished.units, finished.peaks, limits)
   proved require if turn.approved is none {
-    needs.get(limit.own) is some(found) and are_needs(found, finished.units, finished.peaks, limit)
+    needs.get(limits.own) is some(found)
+      and are_needs(found, finished.units, finished.peaks, limits)
   }
 
   claim is_right(result, turn, finished)
@@ -97,16 +93,18 @@ fn answer_to(turn: Turn, finished: Schedule, needs: Map<Percent, List<Need>>) ->
   (at, asked) = (turn.entry.at, finished.request_for(turn.entry))
   outcome: Outcome = if turn.approved is some(period) {
     :approved(period)
-  } else if refusal.explain(finished.units, at, finished.peaks, needs[asked.limit.own], asked)
+  } else if refusal.explain(finished.units, at, finished.peaks, needs[asked.limits.own], asked)
       is some(shown) {
     :refused(shown)
   } else {
     :no_free_window
   }
 
-  Answer { name: finished.units[at].name, limit: turn.entry.limit, outcome }
+  Answer { name: finished.units[at].name, row_limit: turn.entry.row_limit, outcome }
 }
 
 pub fn Plan.days_over_limit(self) -> List<Day> {
-  @after.days.filter(day => not is_within(day.risk.shortfall, @after.denominator, @finished.limit))
+  @after.days.filter(
+    day => not is_within(day.risk.shortfall, @after.denominator, @finished.plan_limit)
+  )
 }

@@ -5,7 +5,7 @@ import big { Integer }
 import time { Date, epoch_day }
 import ./fleet { Period, Unit, covers, in_service, is_under_maintenance }
 import ./forecast { Need, Peak, are_needs, is_true_need }
-import ./limits { Limit, limit_on }
+import ./limits { DailyLimits, limit_on }
 import ./meaning { can_meet, is_need, unmet }
 import ./quantities { Kilowatts, Percent }
 import ./request {
@@ -23,11 +23,11 @@ pub spec fn is_enough(
   period: Period,
   units: [Unit],
   peaks: [Peak],
-  limit: Limit,
+  limits: DailyLimits,
 ) -> Bool {
   every peak in peaks {
     if covers(period, peak.date) {
-      can_meet(in_service(units, peak.date), unmet(peak.demand, power), limit_on(limit, peak.date))
+      can_meet(in_service(units, peak.date), unmet(peak.demand, power), limit_on(limits, peak.date))
     }
   }
 }
@@ -44,13 +44,13 @@ pub spec fn is_cheapest(
   fits(shown.window.period, asked)
     and is_free_window(shown.window.period, unit, peaks)
     and is_measured(shown.window, shown.denominator.value(), others, peaks)
-    and is_enough(shown.need, shown.window.period, others, peaks, asked.limit)
+    and is_enough(shown.need, shown.window.period, others, peaks, asked.limits)
     and (every period: Period {
       if fits(period, asked) and is_free_window(period, unit, peaks) {
         (if shown.need > 0 {
-          not is_enough(shown.need - 1, period, others, peaks, asked.limit)
+          not is_enough(shown.need - 1, period, others, peaks, asked.limits)
         })
-          and (if is_enough(shown.need, period, others, peaks, asked.limit) {
+          and (if is_enough(shown.need, period, others, peaks, asked.limits) {
             outranks(shown.window, period, shown.denominator.value(), others, peaks)
           })
       }
@@ -76,7 +76,7 @@ pub spec fn outranks(
 // if no window is free.
 pub fn explain(units: [Unit], at: Int, peaks: [Peak], needs: [Need], asked: Request) -> Refusal? {
   require 0 <= at < units.size
-  proved require are_needs(needs, units, peaks, asked.limit)
+  proved require are_needs(needs, units, peaks, asked.limits)
   claim if result is some(shown) {
     is_cheapest(shown, units[at], units.without(at), peaks, asked)
   }
@@ -91,13 +91,13 @@ pub fn explain(units: [Unit], at: Int, peaks: [Peak], needs: [Need], asked: Requ
   if periods.is_empty() { return none }
 
   raised =
-    needs_without(units, at, needs.filter(need => asked.allowed.has(need.peak.date)), asked.limit)
+    needs_without(units, at, needs.filter(need => asked.allowed.has(need.peak.date)), asked.limits)
   proof peaks_of_needs_in(needs, asked.allowed)
   (least, tied) = cheapest(periods, raised)
   prove every period in periods {
-    is_enough(least, period, units.without(at), peaks, asked.limit)
+    is_enough(least, period, units.without(at), peaks, asked.limits)
         == suffices(least, period, raised)
-      and (least == 0 or not is_enough(least - 1, period, units.without(at), peaks, asked.limit))
+      and (least == 0 or not is_enough(least - 1, period, units.without(at), peaks, asked.limits))
   } by {
     needs_say_what_is_enough(least, period, raised, units.without(at), peaks, asked)
     needs_say_what_is_enough(least - 1, period, raised, units.without(at), peaks, asked)
@@ -156,9 +156,9 @@ fn is_among(period: Period, dates: Set<Date>) -> Bool {
 
 // Taking a unit out adds to a day's need, but by no more than the unit's capacity. So this takes
 // each need off its peak, and looks only that far for the rest.
-fn needs_without(units: [Unit], at: Int, needs: [Need], limit: Limit) -> List<Need> {
-  proved require 0 <= at < units.size, every need in needs { is_true_need(need, units, limit) }
-  claim are_needs(result, units.without(at), needs.map(need => need.peak), limit)
+fn needs_without(units: [Unit], at: Int, needs: [Need], limits: DailyLimits) -> List<Need> {
+  proved require 0 <= at < units.size, every need in needs { is_true_need(need, units, limits) }
+  claim are_needs(result, units.without(at), needs.map(need => need.peak), limits)
 
   var others = copy units
   unit = others.remove(at)
@@ -167,22 +167,22 @@ fn needs_without(units: [Unit], at: Int, needs: [Need], limit: Limit) -> List<Ne
     can_meet(
       in_service(others, peak.date),
       unmet(peak.demand, unit.supply.full_power),
-      limit_on(limit, peak.date),
+      limit_on(limits, peak.date),
     )
   } by {
-    fleet.cost_of_an_outage(units, at, peak.date, peak.demand, limit_on(limit, peak.date))
+    fleet.cost_of_an_outage(units, at, peak.date, peak.demand, limit_on(limits, peak.date))
   }
 
-  more = forecast.needs(others, lowered, limit, unit.supply.full_power)
+  more = forecast.needs(others, lowered, limits, unit.supply.full_power)
   raised =
     List.filled_by(needs.size, i => Need { ..needs[i], power: needs[i].power + more[i].power })
-  prove every i, need in raised { is_true_need(need, others, limit) } by {
+  prove every i, need in raised { is_true_need(need, others, limits) } by {
     fleet.cost_of_an_outage(
       units,
       at,
       need.peak.date,
       lowered[i].demand + 1,
-      limit_on(limit, need.peak.date),
+      limit_on(limits, need.peak.date),
     )
   }
 

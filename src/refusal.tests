@@ -18,9 +18,9 @@ fn need_for_gas(
     if given is some(demand) { peaks.push(Peak { date: date_of(day), demand }) }
   }
 
-  limit = Limit { own, caps }
-  asked = Request { length: :days(days), allowed: calendar, limit }
-  shown = try explain(units, 0, peaks, forecast.needs(units, peaks, limit), asked)
+  limits = DailyLimits { own, caps }
+  asked = Request { length: :days(days), allowed: calendar, limits }
+  shown = try explain(units, 0, peaks, forecast.needs(units, peaks, limits), asked)
   (shown.window.period.first.day_number() - date_of(0).day_number(), shown.need)
 }
 

@@ -25,10 +25,10 @@ proof fn needs_say_what_is_enough(
     needs,
     units,
     peaks.filter(peak => covers(asked.allowed, peak.date)),
-    asked.limit,
+    asked.limits,
   )
   claim if power >= 0 {
-    is_enough(power, period, units, peaks, asked.limit) == suffices(power, period, needs)
+    is_enough(power, period, units, peaks, asked.limits) == suffices(power, period, needs)
   }
 
   if power < 0 { return }
@@ -37,7 +37,7 @@ proof fn needs_say_what_is_enough(
     can_meet(
       in_service(units, need.peak.date),
       unmet(need.peak.demand, power),
-      limit_on(asked.limit, need.peak.date),
+      limit_on(asked.limits, need.peak.date),
     ) == (need.power <= power)
   } by {
     need_is_least(
@@ -45,7 +45,7 @@ proof fn needs_say_what_is_enough(
       power,
       in_service(units, need.peak.date),
       need.peak.demand,
-      limit_on(asked.limit, need.peak.date),
+      limit_on(asked.limits, need.peak.date),
     )
   }
 }

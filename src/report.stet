@@ -55,7 +55,7 @@ pub fn answer(unit: Unit, asked: Request, decision: Decision, precision: Precisi
     :days(count) => (count.with_noun("day", "days"), "")
   }
 
-  var text = "Request: {name} out for {length}, with a risk limit of {percent_text(asked.limit.own)} a day\n\n"
+  var text = "Request: {name} out for {length}, with a risk limit of {percent_text(asked.limits.own)} a day\n\n"
   if decision.windows.is_empty() {
     return text + "Refused: the forecast doesn't cover {length}{start}, within the dates allowed\n"
   }
@@ -106,7 +106,7 @@ pub fn season(made: Plan, precision: Precision) -> Text {
 
   requests = made.answers.size.with_noun("request", "requests")
   var sections: List<Text> = [
-    "Plan: {requests}, with a risk limit of {percent_text(made.finished.limit)} a day\n",
+    "Plan: {requests}, with a risk limit of {percent_text(made.finished.plan_limit)} a day\n",
     unicode.format_table(lines, [:left, :left, figure_side(precision)]),
   ]
 
@@ -135,7 +135,7 @@ fn answer_cells(row: Answer, after: Outlook, precision: Precision) -> List<Text>
   }
 
   name = printf.replace_control_chars(row.name)
-  ending = if row.limit is some(own) { " (limit {percent_text(own)})" } else { "" }
+  ending = if row.row_limit is some(limit) { " (limit {percent_text(limit)})" } else { "" }
   match row.outcome {
     :approved(period) => {
       worst = worst_shortfall(after.days.filter(day => period.has(day.peak.date)))

@@ -6,7 +6,7 @@ import time { Date, epoch_day }
 import ./capacity { Risk, is_within }
 import ./fleet { Period, Unit, covers, in_service, is_under_maintenance }
 import ./forecast { Day, Outlook, Peak, is_true }
-import ./limits { Limit, limit_on }
+import ./limits { DailyLimits, limit_on }
 import ./meaning { installed, over_outcomes, total_weight }
 import ./quantities { Percent, hundred_percent }
 
@@ -17,7 +17,7 @@ pub type Length =
   | days(Count)   // from any day
 
 // The outage has to lie inside `allowed`.
-pub data Request { length: Length, allowed: Period, limit: Limit }
+pub data Request { length: Length, allowed: Period, limits: DailyLimits }
 
 pub type Verdict =
   | permitted
@@ -49,11 +49,11 @@ pub spec fn is_safe(
   unit: Unit,
   others: [Unit],
   peaks: [Peak],
-  limit: Limit,
+  limits: DailyLimits,
 ) -> Bool {
   is_free_window(period, unit, peaks)
     and (every peak in peaks {
-      if covers(period, peak.date) { meets_limit(others, peak, limit_on(limit, peak.date)) }
+      if covers(period, peak.date) { meets_limit(others, peak, limit_on(limits, peak.date)) }
     })
 }
 
@@ -82,7 +82,7 @@ pub spec fn is_explained(
   unit: Unit,
   others: [Unit],
   peaks: [Peak],
-  limit: Limit,
+  limits: DailyLimits,
 ) -> Bool {
   period = window.period
   is_forecast = every date: Date {
@@ -110,11 +110,11 @@ pub spec fn is_explained(
       and is_free
       and covers(period, risky)
       and (any peak in peaks {
-        peak.date == risky and not meets_limit(others, peak, limit_on(limit, peak.date))
+        peak.date == risky and not meets_limit(others, peak, limit_on(limits, peak.date))
       })
       and (every peak in peaks {
         if leads_up_to(period, peak.date, risky) {
-          meets_limit(others, peak, limit_on(limit, peak.date))
+          meets_limit(others, peak, limit_on(limits, peak.date))
         }
       })
   }
@@ -151,7 +151,7 @@ pub fn decide(units: [Unit], at: Int, peaks: [Peak], request: Request) -> Decisi
   // Only a safe window is approved.
   claim if result.approved is some(chosen) {
     fits(chosen.period, request)
-      and is_safe(chosen.period, units[at], units.without(at), peaks, request.limit)
+      and is_safe(chosen.period, units[at], units.without(at), peaks, request.limits)
       and result.windows.has(chosen)
       and chosen.verdict is :permitted
   }
@@ -160,7 +160,7 @@ pub fn decide(units: [Unit], at: Int, peaks: [Peak], request: Request) -> Decisi
   // earlier.
   claim every period: Period {
     if fits(period, request)
-        and is_safe(period, units[at], units.without(at), peaks, request.limit) {
+        and is_safe(period, units[at], units.without(at), peaks, request.limits) {
       result.approved is some(chosen) and any window in result.windows {
         window.period == period and ranks_no_lower(chosen, window)
       }
@@ -178,13 +178,13 @@ pub fn decide(units: [Unit], at: Int, peaks: [Peak], request: Request) -> Decisi
   claim every window in result.windows {
     fits(window.period, request)
       and (window.verdict is :permitted)
-        == is_safe(window.period, units[at], units.without(at), peaks, request.limit)
-      and is_explained(window, units[at], units.without(at), peaks, request.limit)
+        == is_safe(window.period, units[at], units.without(at), peaks, request.limits)
+      and is_explained(window, units[at], units.without(at), peaks, request.limits)
   }
 
   // Unless the limit is 100%, what's left in service could always meet the peak by running fully.
   claim every window in result.windows {
-    if window.verdict is :permitted and request.limit.own < 100 {
+    if window.verdict is :permitted and request.limits.own < 100 {
       every peak in peaks {
         if covers(window.period, peak.date) {
           peak.demand <= installed(in_service(units.without(at), peak.date))
@@ -202,12 +202,12 @@ pub fn decide(units: [Unit], at: Int, peaks: [Peak], request: Request) -> Decisi
   allowed_peaks = peaks.filter(peak => request.allowed.has(peak.date))
   outlook = forecast.assess(others, allowed_peaks)
   periods = candidates(peaks, request)
-  windows = periods.map(period => judge(period, unit, outlook, request.limit))
+  windows = periods.map(period => judge(period, unit, outlook, request.limits))
   prove every window in windows {
     is_measured(window, outlook.denominator.value(), others, peaks)
       and (window.verdict is :permitted)
-        == is_safe(window.period, unit, others, peaks, request.limit)
-      and is_explained(window, unit, others, peaks, request.limit)
+        == is_safe(window.period, unit, others, peaks, request.limits)
+      and is_explained(window, unit, others, peaks, request.limits)
   } by {
     judged_rightly(window, unit, others, peaks, request, outlook)
   }
@@ -251,11 +251,11 @@ fn period_from(first: Date, length: Length) -> Period? {
   Period { first, last: try first.plus_days(size - 1) }
 }
 
-fn judge(period: Period, unit: Unit, outlook: Outlook, limit: Limit) -> Window {
-  claim result.period == period and is_judged(result, unit, outlook, limit)
+fn judge(period: Period, unit: Unit, outlook: Outlook, limits: DailyLimits) -> Window {
+  claim result.period == period and is_judged(result, unit, outlook, limits)
 
   days = outlook.days.filter(day => period.has(day.peak.date))
-  verdict = verdict_on(period, unit, days, outlook.denominator, limit)
+  verdict = verdict_on(period, unit, days, outlook.denominator, limits)
   Window { period, days, total: forecast.total_risk(days), verdict }
 }
 
@@ -265,10 +265,10 @@ fn verdict_on(
   unit: Unit,
   days: [Day],
   denominator: Integer,
-  limit: Limit,
+  limits: DailyLimits,
 ) -> Verdict {
   proved require every day in days { covers(period, day.peak.date) }
-  claim follows_from(result, period, unit, days, denominator.value(), limit)
+  claim follows_from(result, period, unit, days, denominator.value(), limits)
 
   dates = period.dates()
   if dates.first_where(date => not days.any(day => day.peak.date == date)) is some(gap) {
@@ -278,7 +278,7 @@ fn verdict_on(
   if dates.first_where(date => unit.is_out_on(date)) is some(clash) { return :already_out(clash) }
 
   too_risky =
-    days.filter(day => not is_within(day.risk.shortfall, denominator, limit.on(day.peak.date)))
+    days.filter(day => not is_within(day.risk.shortfall, denominator, limits.on(day.peak.date)))
   risky = too_risky.min_by(day => day.peak.date.day_number()) else return :permitted
   :over_limit(risky.peak.date)
 }

@@ -16,7 +16,7 @@ fn forecast_of(weeks: [[Int; 7]]) -> List<Peak> {
 }
 
 fn one_week(own: Percent, caps: [Cap] = []) -> Request {
-  Request { length: :weeks(1), allowed: calendar, limit: Limit { own, caps } }
+  Request { length: :weeks(1), allowed: calendar, limits: DailyLimits { own, caps } }
 }
 
 fn Decision.start(self) -> Date? { @approved?.period.first }
@@ -94,7 +94,7 @@ test "a window lies wholly inside the allowed dates" {
   decision = ask_for_gas(forecast_of([[0; 7], [50; 7], [50; 7], [0; 7]]), Request {
     length: :weeks(2),
     allowed,
-    limit: Limit { own: 4 },
+    limits: DailyLimits { own: 4 },
   })
 
   expect decision.windows.map(window => "{window.period}") == ["2027-02-22 to 2027-03-07"]
@@ -141,7 +141,7 @@ test "the approved window is the one that the model picks" (
   request = Request {
     length: :weeks(weeks),
     allowed: calendar,
-    limit: Limit { own: Percent(6.25) * limit },
+    limits: DailyLimits { own: Percent(6.25) * limit },
   }
 
   expect decide(units, at, peaks, request).start()

@@ -1,7 +1,7 @@
 // Why a verdict that's read off an outlook is right about the fleet and the forecast themselves.
 part of request
 
-spec fn is_judged(window: Window, unit: Unit, outlook: Outlook, limit: Limit) -> Bool {
+spec fn is_judged(window: Window, unit: Unit, outlook: Outlook, limits: DailyLimits) -> Bool {
   window.days == outlook.days.filter(day => covers(window.period, day.peak.date))
     and window.total.shortfall.value() == window.days.sum(day => day.risk.shortfall.value())
     and window.total.missing.value() == window.days.sum(day => day.risk.missing.value())
@@ -11,7 +11,7 @@ spec fn is_judged(window: Window, unit: Unit, outlook: Outlook, limit: Limit) ->
       unit,
       window.days,
       outlook.denominator.value(),
-      limit,
+      limits,
     )
 }
 
@@ -19,8 +19,9 @@ spec fn has_day(days: [Day], date: Date) -> Bool {
   any day in days { day.peak.date == date }
 }
 
-spec fn is_under(day: Day, denominator: Int, limit: Limit) -> Bool {
-  day.risk.shortfall.value() * hundred_percent <= denominator * limit_on(limit, day.peak.date).units
+spec fn is_under(day: Day, denominator: Int, limits: DailyLimits) -> Bool {
+  day.risk.shortfall.value() * hundred_percent
+    <= denominator * limit_on(limits, day.peak.date).units
 }
 
 // This is `is_explained` and `is_safe`, in terms of the window's own days.
@@ -30,7 +31,7 @@ spec fn follows_from(
   unit: Unit,
   days: [Day],
   denominator: Int,
-  limit: Limit,
+  limits: DailyLimits,
 ) -> Bool {
   is_forecast = every date: Date {
     if covers(period, date) { has_day(days, date) }
@@ -44,7 +45,7 @@ spec fn follows_from(
     :permitted => is_forecast
       and is_free
       and (every day in days {
-        if covers(period, day.peak.date) { is_under(day, denominator, limit) }
+        if covers(period, day.peak.date) { is_under(day, denominator, limits) }
       })
     :no_forecast(gap) => covers(period, gap)
       and not has_day(days, gap)
@@ -61,10 +62,10 @@ spec fn follows_from(
       and is_free
       and covers(period, risky)
       and (any day in days {
-        day.peak.date == risky and not is_under(day, denominator, limit)
+        day.peak.date == risky and not is_under(day, denominator, limits)
       })
       and (every day in days {
-        if leads_up_to(period, day.peak.date, risky) { is_under(day, denominator, limit) }
+        if leads_up_to(period, day.peak.date, risky) { is_under(day, denominator, limits) }
       })
   }
 }
@@ -77,14 +78,15 @@ proof fn judged_rightly(
   request: Request,
   outlook: Outlook,
 ) {
-  require fits(window.period, request), is_judged(window, unit, outlook, request.limit)
+  require fits(window.period, request), is_judged(window, unit, outlook, request.limits)
   require outlook.denominator.value() > 0
   require outlook.days.map(day => day.peak)
     == peaks.filter(peak => covers(request.allowed, peak.date))
   require every day in outlook.days { is_true(day, outlook.denominator.value(), others) }
   claim is_measured(window, outlook.denominator.value(), others, peaks)
-  claim (window.verdict is :permitted) == is_safe(window.period, unit, others, peaks, request.limit)
-  claim is_explained(window, unit, others, peaks, request.limit)
+  claim (window.verdict is :permitted)
+    == is_safe(window.period, unit, others, peaks, request.limits)
+  claim is_explained(window, unit, others, peaks, request.limits)
 
   peaks_of_days_in(outlook.days, window.period)
   inner_period_decides(peaks, request.allowed, window.period)
@@ -101,10 +103,10 @@ proof fn judged_rightly(
   }
 
   prove every day in window.days {
-    is_under(day, outlook.denominator.value(), request.limit)
-      == meets_limit(others, day.peak, limit_on(request.limit, day.peak.date))
+    is_under(day, outlook.denominator.value(), request.limits)
+      == meets_limit(others, day.peak, limit_on(request.limits, day.peak.date))
   } by {
-    limit_is_exact(day, outlook.denominator.value(), others, request.limit)
+    limit_is_exact(day, outlook.denominator.value(), others, request.limits)
   }
 }
 
@@ -119,10 +121,10 @@ proof fn inner_period_decides(peaks: [Peak], outer: Period, inner: Period) {
     == peaks.filter(peak => covers(inner, peak.date))
 }
 
-proof fn limit_is_exact(day: Day, denominator: Int, units: [Unit], limit: Limit) {
+proof fn limit_is_exact(day: Day, denominator: Int, units: [Unit], limits: DailyLimits) {
   require denominator > 0, is_true(day, denominator, units)
-  claim is_under(day, denominator, limit)
-    == meets_limit(units, day.peak, limit_on(limit, day.peak.date))
+  claim is_under(day, denominator, limits)
+    == meets_limit(units, day.peak, limit_on(limits, day.peak.date))
 }
 
 proof fn limit_needs_capacity(units: [Unit], peak: Peak, limit: Percent) {

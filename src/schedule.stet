@@ -6,68 +6,65 @@ import ./fleet {
   Period, Unit, all_as_scheduled, as_scheduled, covers, in_service, is_under_maintenance,
 }
 import ./forecast { Peak }
-import ./limits { Cap, Limit, limit_on }
+import ./limits { Cap, DailyLimits, limit_on }
 import ./meaning { over_outcomes, total_weight, unmet }
 import ./quantities { Percent }
 import ./request { Count, Request, fits, has_forecast, is_safe, meets_limit }
 
-// One row of requests.csv. `at` is its unit's position in the fleet, and `limit` is none if it goes
-// by the plan's.
-pub data Entry { at: Size, days: Count, allowed: Period, limit: Percent? = none }
+// One row of requests.csv. `at` is its unit's position in the fleet, and `row_limit` is its
+// limit_percent cell, or none if that's blank.
+pub data Entry { at: Size, days: Count, allowed: Period, row_limit: Percent? = none }
 
-pub fn Entry.request(self, limit: Limit) -> Request {
-  claim result.length == :days(@days) and result.allowed == @allowed and result.limit == limit
+pub fn Entry.request(self, limits: DailyLimits) -> Request {
+  claim result.length == :days(@days) and result.allowed == @allowed and result.limits == limits
 
-  Request { length: :days(@days), allowed: @allowed, limit }
+  Request { length: :days(@days), allowed: @allowed, limits }
 }
 
-// `approved` is none if the request was refused.
-pub data Turn { entry: Entry, approved: Period? }
+// `own_limit` is the row's limit, or else the plan's. `approved` is none if the request was
+// refused.
+pub data Turn { entry: Entry, own_limit: Percent, approved: Period? }
 
 // A request may not take a day of an approved window over that window's limit, however high its own
-// is. `usual` is the limit of a row that gives none.
-pub fn limit_among(turns: [Turn], usual: Percent, own: Percent) -> Limit {
-  claim result.own == own and every date: Date {
-    is_lowest_limit(limit_on(result, date), date, turns, usual, own)
-  }
+// is.
+pub fn limits_among(turns: [Turn], own: Percent) -> DailyLimits {
+  claim result.own == own
+    and every date: Date { is_lowest_limit(limit_on(result, date), date, turns, own) }
 
   // Where the rows have one limit, it's just the request command's, however it was given.
-  claim if every turn in turns { (turn.entry.limit else usual) == own } { result == Limit { own } }
+  claim if every turn in turns { turn.own_limit == own } { result == DailyLimits { own } }
 
   caps = turns.filter_map(turn => {
-    cap = Cap { period: try turn.approved, percent: turn.entry.limit else usual }
+    cap = Cap { period: try turn.approved, percent: turn.own_limit }
     if cap.percent < own { cap } else { none }
   })
 
-  Limit { own, caps }
+  DailyLimits { own, caps }
 }
 
 // `limit` is the lowest of `own` and the limits of the approved windows that include the date.
-pub spec fn is_lowest_limit(
-  limit: Percent,
-  date: Date,
-  turns: [Turn],
-  usual: Percent,
-  own: Percent,
-) -> Bool {
+pub spec fn is_lowest_limit(limit: Percent, date: Date, turns: [Turn], own: Percent) -> Bool {
   limit <= own
     and (every turn in turns {
-      if takes_out(turn, turn.entry.at, date) { limit <= (turn.entry.limit else usual) }
+      if takes_out(turn, turn.entry.at, date) { limit <= turn.own_limit }
     })
     and (limit == own or any turn in turns {
-      takes_out(turn, turn.entry.at, date) and limit == (turn.entry.limit else usual)
+      takes_out(turn, turn.entry.at, date) and limit == turn.own_limit
     })
 }
 
 // `given` is the fleet as it was read, and `units` also has the approved windows as outages.
+// `plan_limit` is --limit.
 pub type Schedule {
   pub readonly given: List<Unit>,
   pub readonly units: List<Unit>,
   pub readonly peaks: List<Peak>,
-  pub readonly limit: Percent,
+  pub readonly plan_limit: Percent,
   pub readonly turns: List<Turn>,
 }
   claim is_same_fleet(@units, @given) and every turn in @turns { turn.entry.at < @units.size }
+  // Each request goes by its row's limit, or else by the plan's.
+  claim every turn in @turns { turn.own_limit == (turn.entry.row_limit else @plan_limit) }
   // A unit is out for just its given outages and its approved windows.
   claim every at, unit in @units {
     every date: Date {
@@ -84,7 +81,7 @@ pub type Schedule {
   }
   // Every verdict still stands, with all the later approvals in place.
   claim every turn in @turns {
-    stands(turn, @units, @peaks, limit_among(@turns, @limit, turn.entry.limit else @limit))
+    stands(turn, @units, @peaks, limits_among(@turns, turn.own_limit))
   }
 
 pub spec fn is_same_fleet(units: [Unit], others: [Unit]) -> Bool {
@@ -104,12 +101,12 @@ pub spec fn is_taken_out(at: Int, date: Date, given: [Unit], turns: [Turn]) -> B
 
 // An approved window is as it was asked for, and each of its days has a forecast and is within its
 // own limit. A refused request has no safe window.
-pub spec fn stands(turn: Turn, units: [Unit], peaks: [Peak], limit: Limit) -> Bool {
+pub spec fn stands(turn: Turn, units: [Unit], peaks: [Peak], limits: DailyLimits) -> Bool {
   opaque
-  (at, asked) = (turn.entry.at, turn.entry.request(limit))
+  (at, asked) = (turn.entry.at, turn.entry.request(limits))
   period = turn.approved
     else return at < units.size and every other: Period {
-      not (fits(other, asked) and is_safe(other, units[at], units.without(at), peaks, limit))
+      not (fits(other, asked) and is_safe(other, units[at], units.without(at), peaks, limits))
     }
 
   fits(period, asked)
@@ -117,16 +114,18 @@ pub spec fn stands(turn: Turn, units: [Unit], peaks: [Peak], limit: Limit) -> Bo
       if covers(period, date) { has_forecast(peaks, date) }
     })
     and (every peak in peaks {
-      if covers(period, peak.date) { meets_limit(units, peak, limit.own) }
+      if covers(period, peak.date) { meets_limit(units, peak, limits.own) }
     })
 }
 
-pub fn Schedule.new(units: [Unit], peaks: [Peak], limit: Percent) -> Schedule {
-  Schedule { given: units, units, peaks, limit, turns: [] }
+pub fn Schedule.new(units: [Unit], peaks: [Peak], plan_limit: Percent) -> Schedule {
+  Schedule { given: units, units, peaks, plan_limit, turns: [] }
 }
 
+fn Schedule.own_limit_of(self, entry: Entry) -> Percent { entry.row_limit else @plan_limit }
+
 pub fn Schedule.request_for(self, entry: Entry) -> Request {
-  entry.request(limit_among(@turns, @limit, entry.limit else @limit))
+  entry.request(limits_among(@turns, @own_limit_of(entry)))
 }
 
 pub fn Schedule.add(edit self, entry: Entry) {
@@ -138,6 +137,7 @@ pub fn Schedule.add(edit self, entry: Entry) {
     == old @turns + [
       Turn {
         entry,
+        own_limit: @own_limit_of(entry),
         approved: request.decide(
           old @units,
           entry.at,
@@ -146,45 +146,44 @@ pub fn Schedule.add(edit self, entry: Entry) {
         ).approved?.period,
       },
     ]
-  claim @given == old @given and @peaks == old @peaks and @limit == old @limit
+  claim @given == old @given and @peaks == old @peaks and @plan_limit == old @plan_limit
 
   asked = @request_for(entry)
   decision = request.decide(@units, entry.at, @peaks, asked)
   approved = decision.approved?.period
-  turn = Turn { entry, approved }
+  turn = Turn { entry, own_limit: @own_limit_of(entry), approved }
   if approved is some(period) {
     spec before = @units
     @units[entry.at].outages.push(period)
-    proof approval_stands(turn, @units, before, period, @peaks, asked.limit)
+    proof approval_stands(turn, @units, before, period, @peaks, asked.limits)
     prove every earlier in @turns {
-      stands(earlier, @units, @peaks, limit_among(@turns, @limit, earlier.entry.limit else @limit))
+      stands(earlier, @units, @peaks, limits_among(@turns, earlier.own_limit))
     } by {
       earlier_turn_stands(
         earlier,
-        limit_among(@turns, @limit, earlier.entry.limit else @limit),
+        limits_among(@turns, earlier.own_limit),
         @units,
         before,
         entry.at,
         period,
         @peaks,
-        asked.limit,
+        asked.limits,
       )
     }
   }
 
-  prove stands(turn, @units, @peaks, asked.limit)
+  prove stands(turn, @units, @peaks, asked.limits)
   spec earlier_turns = @turns
   @turns.push(turn)
   prove every other in @turns {
-    stands(other, @units, @peaks, limit_among(@turns, @limit, other.entry.limit else @limit))
+    stands(other, @units, @peaks, limits_among(@turns, other.own_limit))
   } by {
-    spec own = other.entry.limit else @limit
     lower_limit_overturns_nothing(
       other,
       @units,
       @peaks,
-      limit_among(earlier_turns, @limit, own),
-      limit_among(@turns, @limit, own),
+      limits_among(earlier_turns, other.own_limit),
+      limits_among(@turns, other.own_limit),
     )
   }
 }

@@ -43,11 +43,11 @@ test "another order of rows may fit more requests" {
 // Any one of three units can meet the peak, and each fails a tenth of the time. So a day's
 // shortfall chance is 1% with one of them out, and 10% with two. Each in turn asks for the only
 // day.
-fn approvals(usual: Percent, own_limits: [Percent?]) -> List<Bool> {
+fn approvals(plan_limit: Percent, row_limits: [Percent?]) -> List<Bool> {
   units = input.read_units(units_header + "A,1,0,90,0,10\nB,1,0,90,0,10\nC,1,0,90,0,10\n")
-  var schedule = Schedule(units, [Peak { date: date_of(0), demand: 1000 }], usual)
-  for at, limit in own_limits {
-    schedule.add(Entry { at, days: 1, allowed: calendar, limit })
+  var schedule = Schedule(units, [Peak { date: date_of(0), demand: 1000 }], plan_limit)
+  for at, row_limit in row_limits {
+    schedule.add(Entry { at, days: 1, allowed: calendar, row_limit })
   }
 
   schedule.turns.map(turn => turn.approved is not none)

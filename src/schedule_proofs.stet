@@ -17,12 +17,12 @@ proof fn approval_stands(
   before: [Unit],
   period: Period,
   peaks: [Peak],
-  limit: Limit,
+  limits: DailyLimits,
 ) {
-  require turn.approved == period, fits(period, turn.entry.request(limit))
+  require turn.approved == period, fits(period, turn.entry.request(limits))
   require has_new_outage(after, before, turn.entry.at, period)
-  require is_safe(period, before[turn.entry.at], before.without(turn.entry.at), peaks, limit)
-  claim stands(turn, after, peaks, limit)
+  require is_safe(period, before[turn.entry.at], before.without(turn.entry.at), peaks, limits)
+  claim stands(turn, after, peaks, limits)
 
   who_is_left(after, before, turn.entry.at, period, peaks)
 }
@@ -31,44 +31,44 @@ proof fn approval_stands(
 // a window that wasn't safe doesn't become so when more units are out.
 proof fn earlier_turn_stands(
   turn: Turn,
-  limit: Limit,
+  limits: DailyLimits,
   after: [Unit],
   before: [Unit],
   at: Int,
   period: Period,
   peaks: [Peak],
-  later_limit: Limit,
+  later_limits: DailyLimits,
 ) {
-  require stands(turn, before, peaks, limit), has_new_outage(after, before, at, period)
-  require is_safe(period, before[at], before.without(at), peaks, later_limit)
+  require stands(turn, before, peaks, limits), has_new_outage(after, before, at, period)
+  require is_safe(period, before[at], before.without(at), peaks, later_limits)
   require every date: Date {
-    if takes_out(turn, turn.entry.at, date) { limit_on(later_limit, date) <= limit.own }
+    if takes_out(turn, turn.entry.at, date) { limit_on(later_limits, date) <= limits.own }
   }
 
-  claim stands(turn, after, peaks, limit)
+  claim stands(turn, after, peaks, limits)
 
   if turn.approved is not none {
     who_is_left(after, before, at, period, peaks)
     return
   }
 
-  own = turn.entry.at
+  refused_at = turn.entry.at
   prove every peak in peaks {
-    if meets_limit(after.without(own), peak, limit_on(limit, peak.date)) {
-      meets_limit(before.without(own), peak, limit_on(limit, peak.date))
+    if meets_limit(after.without(refused_at), peak, limit_on(limits, peak.date)) {
+      meets_limit(before.without(refused_at), peak, limit_on(limits, peak.date))
     }
   } by {
     more_outages_meet_no_more(
-      after.without(own),
-      before.without(own),
+      after.without(refused_at),
+      before.without(refused_at),
       peak,
-      limit_on(limit, peak.date),
+      limit_on(limits, peak.date),
     )
   }
 
   prove every other: Period {
-    if is_safe(other, after[own], after.without(own), peaks, limit) {
-      is_safe(other, before[own], before.without(own), peaks, limit)
+    if is_safe(other, after[refused_at], after.without(refused_at), peaks, limits) {
+      is_safe(other, before[refused_at], before.without(refused_at), peaks, limits)
     }
   }
 }
@@ -79,8 +79,8 @@ proof fn lower_limit_overturns_nothing(
   turn: Turn,
   units: [Unit],
   peaks: [Peak],
-  high: Limit,
-  low: Limit,
+  high: DailyLimits,
+  low: DailyLimits,
 ) {
   require stands(turn, units, peaks, high), low.own == high.own
   require every date: Date { limit_on(low, date) <= limit_on(high, date) }
