@@ -7,7 +7,7 @@ import ./capacity { Risk, is_within }
 import ./fleet { Period, Unit, covers, in_service, is_under_maintenance }
 import ./forecast { Day, Outlook, Peak, is_true }
 import ./limits { DailyLimits, limit_on }
-import ./meaning { installed, over_outcomes, total_weight }
+import ./meaning { can_meet, installed }
 import ./quantities { Percent, hundred_percent }
 
 pub type Count = Int where it >= 1, "has to be 1 or more"
@@ -70,9 +70,7 @@ pub spec fn has_forecast(peaks: [Peak], date: Date) -> Bool {
 }
 
 pub spec fn meets_limit(units: [Unit], peak: Peak, limit: Percent) -> Bool {
-  running = in_service(units, peak.date)
-  over_outcomes(running, :shortfall, peak.demand) * hundred_percent
-    <= limit.units * total_weight(running)
+  can_meet(in_service(units, peak.date), peak.demand, limit)
 }
 
 // A refusal names the first day that's wrong, and gives the first of the three reasons that
