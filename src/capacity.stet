@@ -193,6 +193,8 @@ pub fn Table.firm_power(self, demand: Kilowatts, limit: Percent) -> Kilowatts {
     is_need(demand - result, @supplies, demand, limit)
   }
 
+  // This is `is_within`, with the limit's side worked out once for all the rows.
+  allowance = @denominator.mul_int(limit.units)
   var shortfall = Integer.from_int(0)
   for done, row in @rows {
     invariant shortfall.value() == @rows[..done].sum(earlier => earlier.weight.value())
@@ -202,7 +204,7 @@ pub fn Table.firm_power(self, demand: Kilowatts, limit: Percent) -> Kilowatts {
     proof short_rows_come_first(@rows, done, min(row.power, demand))
     if row.power >= demand { return demand }
     shortfall = shortfall.add(row.weight)
-    if not is_within(shortfall, @denominator, limit) {
+    if shortfall.mul_int(hundred_percent).compare(allowance) > 0 {
       proof short_rows_come_first(@rows, done + 1, row.power + 1)
       prove if row.power < @serves.low {
         over_rows(@rows, :shortfall, row.power + 1) <= over_rows(@rows, :shortfall, @serves.low)

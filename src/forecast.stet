@@ -4,7 +4,7 @@ part forecast_proofs
 import big { Integer }
 import parallel
 import time { Date }
-import ./capacity { Risk, Span, Table, is_within }
+import ./capacity { Risk, Span, Table }
 import ./fleet { Unit, all_as_scheduled, as_scheduled, fleet_weight, in_service }
 import ./limits { DailyLimits, limit_on }
 import ./meaning { can_meet, is_need, over_outcomes, total_weight, unmet }
@@ -39,7 +39,11 @@ pub fn assess(units: [Unit], peaks: [Peak]) -> Outlook {
     denominator = denominator.mul_int(unit.supply.odds.scale)
   }
 
-  days = assess_with(Table.empty(), units, peaks, no_search).map(finding => finding.day)
+  days = walk(Table.empty(), units, peaks, :risk).map(finding => {
+    :risk(day) = finding else panic("the walk was asked for risks")
+    day
+  })
+
   prove every day in days { is_true(day, fleet_weight(units), units) } by {
     fleet.maintenance_contributes_nothing(units, day.peak.date, :shortfall, day.peak.demand)
     fleet.maintenance_contributes_nothing(units, day.peak.date, :missing, day.peak.demand)
@@ -70,57 +74,64 @@ pub spec fn needs_at_most(most: Int, units: [Unit], peak: Peak, limits: DailyLim
     or can_meet(in_service(units, peak.date), peak.demand - most, limit_on(limits, peak.date))
 }
 
-// No day may need more than `most`. The smaller that is, the narrower the tables are.
-pub fn needs(
+// Returns each day's need, however large.
+pub fn needs(units: [Unit], peaks: [Peak], limits: DailyLimits) -> List<Need> {
+  claim are_needs(result, units, peaks, limits)
+
+  needs_up_to(Int.max_value(), units, peaks, limits)
+}
+
+// This is quicker than `needs`, since its tables are narrower, but the caller has to know that no
+// day needs more than `most`. A day that does need more still gets a figure, which may be wrong.
+pub fn needs_up_to(
+  most: Kilowatts,
   units: [Unit],
   peaks: [Peak],
   limits: DailyLimits,
-  most: Kilowatts = Int.max_value(),
 ) -> List<Need> {
   claim result.size == peaks.size and every at, need in result { need.peak == peaks[at] }
   claim every need in result {
     if needs_at_most(most, units, need.peak, limits) { is_true_need(need, units, limits) }
   }
 
-  findings = assess_with(Table.empty(), units, peaks, Search { limits, most })
-  prove every at, finding in findings {
-    if needs_at_most(most, units, peaks[at], limits) {
-      is_need(
-        finding.need,
-        in_service(units, peaks[at].date),
-        peaks[at].demand,
-        limit_on(limits, peaks[at].date),
-      )
-    }
+  found = walk(Table.empty(), units, peaks, :need(limits, most)).map(finding => {
+    :need(need) = finding else panic("the walk was asked for needs")
+    need
+  })
+
+  prove every need in found {
+    if needs_at_most(most, units, need.peak, limits) { is_true_need(need, units, limits) }
   } by {
-    idle_units_change_no_need(finding.need, units, peaks[at], Search { limits, most })
+    idle_units_change_no_need(need, units, limits, most)
   }
 
-  findings.map(finding => Need { peak: finding.day.peak, power: finding.need })
+  found
 }
 
-data Search { limits: DailyLimits, most: Kilowatts }
-data Finding { day: Day, need: Kilowatts }
+// Risks and needs are read from the same tables, so one walk over the days serves both jobs. It's
+// asked one question, and finds that case's answer for each day.
+type Question = risk | need(limits: DailyLimits, most: Kilowatts)
+type Finding = risk(Day) | need(Need)
 
-// Every day is within this limit already.
-const no_search = Search { limits: DailyLimits { own: 100 }, most: 0 }
+// How far below a day's peak its table has to reach.
+fn Question.depth(self) -> Kilowatts {
+  match self {
+    :risk => 0
+    :need(_, most) => most
+  }
+}
 
 // Neighboring days have nearly the same units in service, so their tables share most of the work.
 // This adds to `shared` the units that are the same on all of these days, and leaves the others to
 // each half of the days. As it goes, it narrows the table to the demands that can still matter.
-fn assess_with(shared: Table, units: [Unit], peaks: [Peak], search: Search) -> List<Finding> {
+fn walk(shared: Table, units: [Unit], peaks: [Peak], question: Question) -> List<Finding> {
   claim result.size == peaks.size
   claim every at, finding in result {
-    finding.day.peak == peaks[at]
-      and comes_from(finding.day, lineup(shared.supplies, units, peaks[at].date))
-  }
-
-  claim every at, finding in result {
-    is_found(finding.need, lineup(shared.supplies, units, peaks[at].date), peaks[at], search)
+    answers(finding, question, lineup(shared.supplies, units, peaks[at].date), peaks[at])
   }
 
   first = peaks.first() else return []
-  wanted = left_unmet(span_of(peaks), search.most)
+  wanted = left_unmet(span_of(peaks), question.depth())
   var to_come = units.sum(unit => unit.supply.full_power)
   var combined = shared.narrowed(left_unmet(wanted, to_come)), changing = List<Unit>()
   for done, unit in units {
@@ -148,39 +159,35 @@ fn assess_with(shared: Table, units: [Unit], peaks: [Peak], search: Search) -> L
     }
   }
 
-  proof same_risks(combined.supplies, changing, shared.supplies, units, peaks)
-  proof same_needs(combined.supplies, changing, shared.supplies, units, peaks, search)
-  if changing.is_empty() { return peaks.map(peak => look_up(combined, peak, search)) }
+  proof same_answers(combined.supplies, changing, shared.supplies, units, peaks, question)
+  if changing.is_empty() { return peaks.map(peak => look_up(combined, peak, question)) }
 
   half = peaks.size / 2
   (earlier, later) = parallel.both_complete(
-    () => assess_with(combined, changing, peaks[..half], search),
-    () => assess_with(combined, changing, peaks[half..], search),
+    () => walk(combined, changing, peaks[..half], question),
+    () => walk(combined, changing, peaks[half..], question),
   )
   earlier + later
 }
 
-fn look_up(combined: Table, peak: Peak, search: Search) -> Finding {
-  proved require combined.serves.low <= unmet(peak.demand, search.most),
+fn look_up(combined: Table, peak: Peak, question: Question) -> Finding {
+  proved require combined.serves.low <= unmet(peak.demand, question.depth()),
     peak.demand <= combined.serves.high
-  claim result.day.peak == peak and comes_from(result.day, combined.supplies)
-  claim is_found(result.need, combined.supplies, peak, search)
+  claim answers(result, question, combined.supplies, peak)
 
-  limit = search.limits.on(peak.date)
-  proof meaning.less_can_be_met(
-    combined.supplies,
-    combined.serves.low,
-    unmet(peak.demand, search.most),
-    limit,
-  )
-  risk = combined.risk(peak.demand)
-  need = if is_within(risk.shortfall, combined.denominator, limit) {
-    0
-  } else {
-    peak.demand - combined.firm_power(peak.demand, limit)
+  match question {
+    :risk => :risk(Day { peak, risk: combined.risk(peak.demand) })
+    :need(limits, most) => {
+      limit = limits.on(peak.date)
+      proof meaning.less_can_be_met(
+        combined.supplies,
+        combined.serves.low,
+        unmet(peak.demand, most),
+        limit,
+      )
+      :need(Need { peak, power: peak.demand - combined.firm_power(peak.demand, limit) })
+    }
   }
-
-  Finding { day: Day { peak, risk }, need }
 }
 
 fn span_of(peaks: [Peak]) -> Span {

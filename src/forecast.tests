@@ -33,8 +33,11 @@ test "each day's need is the model's, however tightly it's bounded" (
   stations = [one] + more.first_items(model.most_stations - 1)
   peaks = drawn.map(((day, fives)) => Peak { date: model.date_of(day), demand: 5000 * fives })
   expected = drawn.map(((day, fives)) => 1000 * model.need(stations, day, 5 * fives, 16 * limit))
-  for most in [expected.max() else 0, Int.max_value()] {
-    found = needs(units_of(stations), peaks, DailyLimits { own: Percent(6.25) * limit }, most)
+  (units, limits) = (units_of(stations), DailyLimits { own: Percent(6.25) * limit })
+  for found in [
+    needs_up_to(expected.max() else 0, units, peaks, limits),
+    needs(units, peaks, limits),
+  ] {
     expect found.map(need => need.peak) == peaks
     expect found.map(need => Int(need.power)) == expected
   }

@@ -1,9 +1,32 @@
-// Why sharing work between days gives each of them the same risk as a table of its own would.
+// Why sharing work between days gives each of them the same answer as a table of its own would.
 part of forecast
+
+// The finding is for this peak and this question, and is true of these supplies.
+spec fn answers(finding: Finding, question: Question, supplies: [Supply], peak: Peak) -> Bool {
+  match question {
+    :risk => finding is :risk(day) and day.peak == peak and comes_from(day, supplies)
+    :need(limits, most) => finding is :need(need)
+      and need.peak == peak
+      and is_found(need.power, supplies, peak, limits, most)
+  }
+}
 
 spec fn comes_from(day: Day, supplies: [Supply]) -> Bool {
   day.risk.shortfall.value() == over_outcomes(supplies, :shortfall, day.peak.demand)
     and day.risk.missing.value() == over_outcomes(supplies, :missing, day.peak.demand)
+}
+
+// The need is the true one, if that's no more than `most`.
+spec fn is_found(
+  need: Int,
+  supplies: [Supply],
+  peak: Peak,
+  limits: DailyLimits,
+  most: Int,
+) -> Bool {
+  opaque
+  not can_meet(supplies, unmet(peak.demand, most), limit_on(limits, peak.date))
+    or is_need(need, supplies, peak.demand, limit_on(limits, peak.date))
 }
 
 // The supplies that are in a table already, followed by those of the units that are still to come.
@@ -38,79 +61,76 @@ proof fn either_place_will_do(
   }
 }
 
-proof fn same_risks(
+proof fn same_answers(
   added: [Supply],
   waiting: [Unit],
   shared: [Supply],
   units: [Unit],
   peaks: [Peak],
+  question: Question,
 ) {
   require every peak in peaks {
     is_permutation(lineup(added, waiting, peak.date), lineup(shared, units, peak.date))
   }
 
   claim every peak in peaks {
-    (one, other) = (lineup(added, waiting, peak.date), lineup(shared, units, peak.date))
-    over_outcomes(one, :shortfall, peak.demand) == over_outcomes(other, :shortfall, peak.demand)
-      and over_outcomes(one, :missing, peak.demand) == over_outcomes(other, :missing, peak.demand)
+    every finding: Finding {
+      answers(finding, question, lineup(added, waiting, peak.date), peak)
+        == answers(finding, question, lineup(shared, units, peak.date), peak)
+    }
   } by {
-    spec one = lineup(added, waiting, peak.date)
-    spec other = lineup(shared, units, peak.date)
-    meaning.order_is_ignored(one, other, :shortfall, peak.demand)
+    answer_ignores_order(
+      finding,
+      question,
+      lineup(added, waiting, peak.date),
+      lineup(shared, units, peak.date),
+      peak,
+    )
+  }
+}
 
-    // The same reason covers the missing power.
-    meaning.order_is_ignored(one, other, :missing, peak.demand)
+proof fn answer_ignores_order(
+  finding: Finding,
+  question: Question,
+  one: [Supply],
+  other: [Supply],
+  peak: Peak,
+) {
+  require is_permutation(one, other)
+  claim answers(finding, question, one, peak) == answers(finding, question, other, peak)
+
+  meaning.order_is_ignored(one, other, :shortfall, peak.demand)
+
+  // The same reason covers the missing power.
+  meaning.order_is_ignored(one, other, :missing, peak.demand)
+  if question is :need(limits, most) and finding is :need(need) {
+    limit = limit_on(limits, peak.date)
+    meaning.limit_ignores_order(one, other, unmet(peak.demand, most), limit)
+    meaning.limit_ignores_order(one, other, peak.demand - need.power, limit)
+    meaning.limit_ignores_order(one, other, peak.demand - need.power + 1, limit)
   }
 }
 
 spec fn capacity_of(units: [Unit]) -> Int { units.sum(unit => unit.supply.full_power) }
 
-// The need is the true one, if that's no more than the search looks for.
-spec fn is_found(need: Int, supplies: [Supply], peak: Peak, search: Search) -> Bool {
-  opaque
-  not can_meet(supplies, unmet(peak.demand, search.most), limit_on(search.limits, peak.date))
-    or is_need(need, supplies, peak.demand, limit_on(search.limits, peak.date))
-}
-
-proof fn same_needs(
-  added: [Supply],
-  waiting: [Unit],
-  shared: [Supply],
+proof fn idle_units_change_no_need(
+  need: Need,
   units: [Unit],
-  peaks: [Peak],
-  search: Search,
+  limits: DailyLimits,
+  most: Kilowatts,
 ) {
-  require every peak in peaks {
-    is_permutation(lineup(added, waiting, peak.date), lineup(shared, units, peak.date))
-  }
+  spec peak = need.peak
 
-  claim every peak in peaks {
-    every need: Kilowatts {
-      is_found(need, lineup(added, waiting, peak.date), peak, search)
-        == is_found(need, lineup(shared, units, peak.date), peak, search)
-    }
-  } by {
-    spec one = lineup(added, waiting, peak.date)
-    spec other = lineup(shared, units, peak.date)
-    meaning.limit_ignores_order(
-      one,
-      other,
-      unmet(peak.demand, search.most),
-      limit_on(search.limits, peak.date),
-    )
-  }
-}
+  require is_found(need.power, all_as_scheduled(units, peak.date), peak, limits, most)
+  require needs_at_most(most, units, peak, limits)
 
-proof fn idle_units_change_no_need(need: Int, units: [Unit], peak: Peak, search: Search) {
-  require is_found(need, all_as_scheduled(units, peak.date), peak, search)
-  require needs_at_most(search.most, units, peak, search.limits)
-  claim is_need(need, in_service(units, peak.date), peak.demand, limit_on(search.limits, peak.date))
+  claim is_true_need(need, units, limits)
 
   meaning.no_demand_is_never_short(in_service(units, peak.date))
   fleet.idle_units_meet_nothing(
     units,
     peak.date,
-    unmet(peak.demand, search.most),
-    limit_on(search.limits, peak.date),
+    unmet(peak.demand, most),
+    limit_on(limits, peak.date),
   )
 }

@@ -173,7 +173,7 @@ fn needs_without(units: [Unit], at: Int, needs: [Need], limits: DailyLimits) -> 
     fleet.cost_of_an_outage(units, at, peak.date, peak.demand, limit_on(limits, peak.date))
   }
 
-  more = forecast.needs(others, lowered, limits, unit.supply.full_power)
+  more = forecast.needs_up_to(unit.supply.full_power, others, lowered, limits)
   raised =
     List.filled_by(needs.size, i => Need { ..needs[i], power: needs[i].power + more[i].power })
   prove every i, need in raised { is_true_need(need, others, limits) } by {
