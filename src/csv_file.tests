@@ -1,6 +1,5 @@
 // The rules that all four files share, tried through their readers.
 import random
-import ./fleet { Period }
 import ./forecast { Peak }
 import ./helpers {
   Space, date, hidden_message, joined_message, koradi, limit_message, limits_header, mistake_in,
@@ -8,6 +7,7 @@ import ./helpers {
   with_column,
 }
 import ./input { read_peaks, read_requests, read_units, with_outages }
+import ./periods { Period }
 
 // ## Headings and cells
 

@@ -2,8 +2,10 @@
 // row that was misread or skipped could get a dangerous outage approved.
 import time { Date }
 import ./csv_file { File, Line, Mistake }
-import ./fleet { Period, Unit, calendar, find_unit, name_key }
+import ./fleet { Unit, find_unit }
 import ./forecast { Peak }
+import ./names { name_key }
+import ./periods { Period, calendar }
 import ./quantities {
   Kilowatts, Percent, megawatts_text, percent_text, read_megawatts, read_percent,
 }

@@ -1,6 +1,6 @@
 // The highest shortfall chance that a request may leave on each day.
 import time { Date }
-import ./fleet { Period, covers }
+import ./periods { Period, covers }
 import ./quantities { Percent }
 
 // No day of the period may go over `percent`, whatever the request's own limit is.

@@ -5,10 +5,11 @@ import system
 import time { Date, epoch_day }
 import ./csv_file { Mistake }
 import ./figures { Precision }
-import ./fleet { Period, Unit, calendar, covers }
+import ./fleet { Unit }
 import ./forecast { Peak }
 import ./input
 import ./limits { DailyLimits }
+import ./periods { Period, calendar, covers }
 import ./plan
 import ./quantities { Percent }
 import ./report

@@ -1,5 +1,4 @@
 // Which names are the same unit.
-import unicode
 import ./fleet { find_unit }
 import ./helpers { Space, date, outages_header, requests_header, units_header, units_mistake }
 import ./input { read_requests, read_units, with_outages }

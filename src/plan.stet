@@ -1,8 +1,9 @@
 // What the plan command says: each request's outcome, with all the approved outages in place.
 // report lays it out.
 import ./capacity { is_within }
-import ./fleet { Period, Unit }
+import ./fleet { Unit }
 import ./forecast { Day, Need, Outlook, Peak, are_needs, is_true }
+import ./periods { Period }
 import ./quantities { Percent }
 import ./refusal { Refusal, is_cheapest }
 import ./request { fits, is_free_window, meets_limit }

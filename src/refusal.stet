@@ -3,10 +3,11 @@ part refusal_proofs
 
 import big { Integer }
 import time { Date, epoch_day }
-import ./fleet { Period, Unit, covers, in_service, is_under_maintenance }
+import ./fleet { Unit, in_service, is_under_maintenance }
 import ./forecast { Need, Peak, are_needs, is_true_need }
 import ./limits { DailyLimits, limit_on }
 import ./meaning { can_meet, is_need, unmet }
+import ./periods { Period, covers }
 import ./quantities { Kilowatts, Percent }
 import ./request {
   Request, Window, fits, has_forecast, is_free_window, is_measured, ranks_no_lower,

@@ -1,7 +1,7 @@
-import ./fleet { calendar }
 import ./helpers { gas_and_coal }
 import ./limits { Cap }
 import ./model { date_of }
+import ./periods { calendar }
 import ./request { Count }
 
 // Returns the first day of the window that's shown, and its need. All power is in kilowatts.

@@ -4,8 +4,9 @@ import printf
 import time { Date }
 import unicode
 import ./figures { Precision, chance_text, expected_days_text, expected_power_text, shows }
-import ./fleet { Period, Unit, covers, names_out_on }
+import ./fleet { Unit, names_out_on }
 import ./forecast { Day, Outlook }
+import ./periods { Period, covers }
 import ./plan { Answer, Plan }
 import ./quantities { megawatts_text, percent_text }
 import ./request { Decision, Request, Verdict, Window }

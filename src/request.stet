@@ -4,10 +4,11 @@ part request_proofs
 import big { Integer }
 import time { Date, epoch_day }
 import ./capacity { Risk, is_within }
-import ./fleet { Period, Unit, covers, in_service, is_under_maintenance }
+import ./fleet { Unit, in_service, is_under_maintenance }
 import ./forecast { Day, Outlook, Peak, is_true }
 import ./limits { DailyLimits, limit_on }
 import ./meaning { can_meet, installed }
+import ./periods { Period, covers }
 import ./quantities { Percent, hundred_percent }
 
 pub type Count = Int where it >= 1, "has to be 1 or more"

@@ -1,7 +1,7 @@
-import ./fleet { calendar }
 import ./helpers { date, gas_and_coal, units_of }
 import ./limits { Cap }
 import ./model { DayIndex, Sixteenths, Station, date_of }
+import ./periods { calendar }
 
 fn ask_for_gas(peaks: [Peak], request: Request, outages: Str = "") -> Decision {
   decide(gas_and_coal(outages), 0, peaks, request)

@@ -2,12 +2,11 @@
 part schedule_proofs
 
 import time { Date }
-import ./fleet {
-  Period, Unit, all_as_scheduled, as_scheduled, covers, in_service, is_under_maintenance,
-}
+import ./fleet { Unit, all_as_scheduled, as_scheduled, in_service, is_under_maintenance }
 import ./forecast { Peak }
 import ./limits { Cap, DailyLimits, limit_on }
 import ./meaning { over_outcomes, total_weight, unmet }
+import ./periods { Period, covers }
 import ./quantities { Percent }
 import ./request { Count, Request, fits, has_forecast, is_safe, meets_limit }
 

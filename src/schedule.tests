@@ -1,7 +1,7 @@
-import ./fleet { calendar }
 import ./helpers { units_header }
 import ./input
 import ./model { date_of }
+import ./periods { calendar }
 
 // Three units that never fail, of 100 MW each. Returns the first day of each request's window.
 fn starts(megawatts: [Int], requests: [(Size, Count)]) -> List<Int?> {

@@ -5,8 +5,9 @@ import big { Integer }
 import time { Date, epoch_day }
 import ./capacity { Table, any_demand, is_tidy, over_rows }
 import ./figures { Precision, chance_text, shows }
-import ./fleet { Period, Unit, all_as_scheduled, covers, in_service, is_under_maintenance }
+import ./fleet { Unit, all_as_scheduled, in_service, is_under_maintenance }
 import ./meaning { exactly, over_outcomes, total_weight }
+import ./periods { Period, covers }
 import ./quantities { Kilowatts }
 import ./stretches { has_same_outages, is_split, is_stretch }
 import ./supply { Supply }
@@ -41,7 +42,7 @@ pub spec fn is_true_on(sheet: Sheet, units: [Unit], date: Date) -> Bool {
 
 // A week has one sheet, unless an outage begins or ends partway through it.
 pub fn for_week(units: [Unit], date: Date, precision: Precision) -> List<Sheet> {
-  claim is_split(units, fleet.week_of(date), result.map(sheet => sheet.period))
+  claim is_split(units, periods.week_of(date), result.map(sheet => sheet.period))
 
   // A sheet is true of the units in service on every day under its heading.
   claim every sheet in result {
@@ -50,7 +51,7 @@ pub fn for_week(units: [Unit], date: Date, precision: Precision) -> List<Sheet> 
     }
   }
 
-  parts = stretches.split(units, fleet.week_of(date))
+  parts = stretches.split(units, periods.week_of(date))
   sheets = parts.map(period => sheet_for(units, period, precision))
   prove sheets.map(sheet => sheet.period) == parts
   sheets

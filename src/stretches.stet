@@ -1,7 +1,8 @@
 // Splits a period into stretches, on all of whose days the same units are under maintenance. One
 // capacity table serves a whole stretch.
 import time { Date, epoch_day }
-import ./fleet { Period, Unit, covers, is_under_maintenance }
+import ./fleet { Unit, is_under_maintenance }
+import ./periods { Period, covers }
 
 pub spec fn has_same_outages(units: [Unit], one: Date, other: Date) -> Bool {
   every unit in units {
@@ -52,6 +53,6 @@ pub fn split(units: [Unit], whole: Period) -> List<Period> {
 pub fn around(units: [Unit], date: Date) -> Period {
   claim covers(result, date) and is_stretch(units, result)
 
-  split(units, fleet.week_of(date)).first_where(part => part.has(date))
+  split(units, periods.week_of(date)).first_where(part => part.has(date))
     else panic("a week's parts cover it")
 }

@@ -4,7 +4,7 @@ import ./input
 fn march_parts(outages: Str) -> List<Text> {
   units = input.read_units(units_header + "A,10,0,100,0,0\nB,10,0,100,0,0\n")
   planned = input.with_outages(units, outages_header + outages)
-  split(planned, fleet.week_of(date("2027-03-03"))).map(period => "{period}")
+  split(planned, periods.week_of(date("2027-03-03"))).map(period => "{period}")
 }
 
 test "a week is split where one unit takes another's place, though they're the same size" {
