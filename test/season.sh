@@ -1,38 +1,14 @@
 #!/bin/sh
 # Plans 35 requests for 70 units over a year, and checks the plan with the other commands.
 set -eu
+. "$(dirname "$0")/helpers.sh"
 
 limit=0.0001
-mkdir state
+write_grid 70 366 '7500 + 5 * day + (day * 131) % 300'
 awk 'BEGIN {
-  split("30 31 30 31 31 30 31 30 31 31 29 31", month_length)  # from April 2027
-  count = 0
-  for (m = 1; m <= 12; m++)
-    for (d = 1; d <= month_length[m]; d++)
-      dates[count++] = sprintf("%d-%02d-%02d", 2027 + int((m + 2) / 12), (m + 2) % 12 + 1, d)
-
-  print "unit,capacity_mw,partial_mw,full_percent,partial_percent,out_percent" > "state/units.csv"
-  print "unit,first_day,last_day" > "state/outages.csv"
-  print "unit,days,earliest_day,latest_day" > "state/requests.csv"
-  for (i = 0; i < 70; i++) {
-    capacity = 20 + (i * 37) % 311
-    partial = 100 + (i * 53) % 800
-    out = 100 + (i * 71) % 800
-    printf "U%d,%d,%d,%.2f,%.2f,%.2f\n", i, capacity, capacity * 0.6,
-      (10000 - partial - out) / 100, partial / 100, out / 100 > "state/units.csv"
-    first = (i * 97) % 330
-    printf "U%d,%s,%s\n", i, dates[first], dates[first + 6 + i % 28] > "state/outages.csv"
-    if (i % 2) printf "U%d,%d,,\n", i, 7 + (i * 11) % 30 > "state/requests.csv"
-  }
-
-  print "date,peak_mw" > "state/peaks.csv"
-  for (day = 0; day < 366; day++)
-    printf "%s,%d\n", dates[day], 7500 + 5 * day + (day * 131) % 300 > "state/peaks.csv"
-}'
-
-check() {
-  [ "$2" = "$3" ] || { echo "$1: expected '$3', but got '$2'"; exit 1; }
-}
+  print "unit,days,earliest_day,latest_day"
+  for (i = 1; i < 70; i += 2) printf "U%d,%d,,\n", i, 7 + (i * 11) % 30
+}' > state/requests.csv
 
 # Prints the exit code, and leaves the output in the file that's named first.
 run() {

@@ -1,35 +1,9 @@
 #!/bin/sh
 # Runs each command on a large state's year: 200 units, 35 GW, an outage for each unit and 364 days.
 set -eu
+. "$(dirname "$0")/helpers.sh"
 
-mkdir state
-awk 'BEGIN {
-  split("30 31 30 31 31 30 31 30 31 31 29 31", month_length)  # from April 2027
-  count = 0
-  for (m = 1; m <= 12; m++)
-    for (d = 1; d <= month_length[m]; d++)
-      dates[count++] = sprintf("%d-%02d-%02d", 2027 + int((m + 2) / 12), (m + 2) % 12 + 1, d)
-
-  print "unit,capacity_mw,partial_mw,full_percent,partial_percent,out_percent" > "state/units.csv"
-  print "unit,first_day,last_day" > "state/outages.csv"
-  for (i = 0; i < 200; i++) {
-    capacity = 20 + (i * 37) % 311
-    partial = 100 + (i * 53) % 800
-    out = 100 + (i * 71) % 800
-    printf "U%d,%d,%d,%.2f,%.2f,%.2f\n", i, capacity, capacity * 0.6,
-      (10000 - partial - out) / 100, partial / 100, out / 100 > "state/units.csv"
-    first = (i * 97) % 330
-    printf "U%d,%s,%s\n", i, dates[first], dates[first + 6 + i % 28] > "state/outages.csv"
-  }
-
-  print "date,peak_mw" > "state/peaks.csv"
-  for (day = 0; day < 364; day++)
-    printf "%s,%d\n", dates[day], 25000 + (day * 13) % 3000 > "state/peaks.csv"
-}'
-
-check() {
-  [ "$2" = "$3" ] || { echo "$1: expected '$3', but got '$2'"; exit 1; }
-}
+write_grid 200 364 '25000 + (day * 13) % 3000'
 
 "$PROGRAM" days state > days
 check "days listed" "$(grep -c '^[0-9-]* .*%' days)" 364
