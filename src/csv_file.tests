@@ -217,7 +217,7 @@ test "a wrapped cell is read, and its lines are counted, however they end" {
     == `line 7: no unit is named "Koradi 9"`
 }
 
-test "a carriage return outside quotes is still refused" {
+test "a carriage return outside quotes is refused" {
   expect peaks_mistake("date,peak_mw,remarks\n2027-03-01,450,\"hot\"\r2027-03-02,450,\n")
     == "line 2: {csv.ErrorKind.bare_cr.message()}"
 }

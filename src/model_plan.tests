@@ -1,4 +1,4 @@
-// What plan should print, written from the ticket's words. It calls none of the program's code.
+// What plan should print, by the rules in README.md. It calls none of the program's code.
 import ./model { Sixteenths, Station, date_of, risk_on }
 import ./model_output { day_lines, days_from, figure, percent, span }
 

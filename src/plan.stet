@@ -6,7 +6,7 @@ import ./forecast { Day, Need, Outlook, Peak, are_needs, is_true }
 import ./periods { Period }
 import ./quantities { Percent }
 import ./refusal { Refusal, is_cheapest }
-import ./request { fits, is_free_window, meets_limit }
+import ./request { fits, is_free_window }
 import ./schedule { Entry, Schedule, Turn, limits_among, stands }
 
 pub type Outcome = approved(Period) | refused(Refusal) | no_free_window

@@ -128,7 +128,7 @@ fn break_tie(
     outranks(result.0, period, result.1.value(), units.without(at), peaks)
   }
 
-  decision = request.decide(units, at, peaks, Request { ..asked, allowed: around(tied) })
+  decision = request.decide(units, at, peaks, Request { ..asked, allowed: enclosing(tied) })
   window = request.least_risky(decision.windows, listed => tied.has(listed.period))
     else panic("every free window is listed")
   (window, decision.denominator)
@@ -214,7 +214,7 @@ fn need_of(period: Period, needs: [Need]) -> Kilowatts {
 }
 
 // Returns the shortest period that includes all of these.
-fn around(periods: [Period]) -> Period {
+fn enclosing(periods: [Period]) -> Period {
   claim every period in periods {
     epoch_day(result.first) <= epoch_day(period.first)
       and epoch_day(period.last) <= epoch_day(result.last)

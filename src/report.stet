@@ -31,7 +31,7 @@ fn capacity_table(sheet: Sheet, precision: Precision) -> Text {
 // Lists the days under a heading for each of the tables that they come from.
 pub fn daily_risks(units: [Unit], outlook: Outlook, precision: Precision) -> Text {
   var sections = List<Text>()
-  for days in outlook.days.chunks_by(day => stretches.around(units, day.peak.date)) {
+  for days in outlook.days.chunks_by(day => stretches.stretch_on(units, day.peak.date)) {
     period = Period { first: days[0].peak.date, last: days[days.size - 1].peak.date }
     sections.push(
       heading(period, names_out_on(units, period.first))

@@ -2,8 +2,8 @@
 part sheets_proofs
 
 import big { Integer }
-import time { Date, epoch_day }
-import ./capacity { Table, any_demand, is_tidy, over_rows }
+import time { Date }
+import ./capacity { Table, any_demand, over_rows }
 import ./figures { Precision, chance_text, shows }
 import ./fleet { Unit, all_as_scheduled, in_service, is_under_maintenance }
 import ./meaning { exactly, over_outcomes, total_weight }

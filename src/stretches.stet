@@ -50,7 +50,7 @@ pub fn split(units: [Unit], whole: Period) -> List<Period> {
 }
 
 // Returns the part of its week that `date` is in.
-pub fn around(units: [Unit], date: Date) -> Period {
+pub fn stretch_on(units: [Unit], date: Date) -> Period {
   claim covers(result, date) and is_stretch(units, result)
 
   split(units, periods.week_of(date)).first_where(part => part.has(date))
