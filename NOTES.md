@@ -13,7 +13,7 @@ There are none.
 7. A printed risk is never less than the true one.
 8. A capacity table is true of the units in service on every day under its heading.
 9. No row of a file is silently dropped, and no day or unit is counted twice, even because of a character that can't be seen. The one exception is a row that's joined to the header and has no plain date or number after its first cell. It may be lost, and README.md's warning is enough.
-10. No risk is printed, and no outage is approved, from a file that meets any rule under "Slips that are refused" in README.md, or its rule on a peak that's split at a comma, whatever the order of the file's rows and columns.
+10. No risk is printed, and no outage is approved, from a file that meets any rule under "Slips that are refused" in README.md, whatever the order of the file's rows and columns.
 11. The megawatts named for a refusal are enough for that window, and a kilowatt less is enough for none of its free windows.
 12. It makes no difference where a request's limit is given. A blank `limit_percent` cell is the same as having no such column, and one limit on every row yields the same windows, worst days and megawatts as that limit given by `--limit`.
 
@@ -27,7 +27,7 @@ These are the ones that neither SPEC.md nor README.md gives.
 - A header is refused first for a joined row, then for a misspelled limit, and only then for a repeated or missing column.
 - A quoted cell may run over several lines, and there a lone carriage return counts as a line feed, even in an error's line number. The commas that are enough to hide a row are 5 in units.csv, 3 in requests.csv with or without `limit_percent`, 2 in outages.csv and 1 in peaks.csv.
 - A row whose peak may be split is refused for that, even if its date or its peak is wrong too. But a file that isn't valid CSV, as with `1, "410"`, is refused for that first. Only CSV's own quotes are ignored around a cell, so `'410'` doesn't begin with a digit.
-- Names that only look alike are separate units, and so are "Unit 1", "Unit1" and "Unit-1". An invisible character in place of the space gives "Unit1", even if a font draws it as a gap. But a control character that's a space counts as one, and so does a blank braille cell or musical note (U+2800, U+1D159).
+- "Unit 1", "Unit1" and "Unit-1" are three units. An invisible character in place of the space gives "Unit1", even if a font draws it as a gap. But a control character that's a space counts as one, and so does a blank braille cell or musical note (U+2800, U+1D159).
 - An outage is refused if its unit is unknown, or it ends before it begins. A unit's outages may overlap.
 - Peaks may be in any order, and may skip days. A day that's listed twice is refused.
 - A row of requests.csv whose dates are too close for its length, or lie outside the forecast, is no mistake. It's refused for having no free window.
@@ -35,9 +35,7 @@ These are the ones that neither SPEC.md nor README.md gives.
 ### The commands
 - An option that takes a value is refused if it's given twice.
 - A chance exactly at the limit is within it.
-- Today's date plays no part, so a window in the past can be approved unless `--from` rules it out.
 - A window isn't listed at all if its first day has no forecast, or it runs past the forecast's last day.
 - A window's verdict gives one reason: no forecast, or else already out, or else over the limit.
 - `days` has a heading for each part of a week, from its first forecast day to its last. The same units are under maintenance on every date between them, even one that has no forecast.
-- Expected missing power is in megawatts at the day's peak. It's an average over all outcomes, with 0 for those that have enough.
 - A figure that's above zero, but too small to show, is printed with `<`.

@@ -157,6 +157,18 @@ test "a unit's name can't add a line of its own to a report" with scenarios {
 
 // ## The examples in README.md
 
+const readme: [u8] = embed "../README.md"
+
+test "README.md shows just what its main examples print" with scenarios {
+  command = each(`request example "Surajgarh 3" --limit 5%`, "plan example --limit 4%")
+  with_folder(example_folder(), () => {
+    printed = run_command(command.replace("example", "grid")).stdout
+    indented = printed.lines().map(line => if line.is_empty() { Text("") } else { "    {line}" })
+    expect readme.contains("out/shortfall {command}")
+    expect readme.contains("prints:\n\n{indented.join("\n")}\n\n")
+  })
+}
+
 // These figures were checked against a separate list of every outcome, in exact fractions.
 test "the README's example" with scenarios {
   with_folder(example_folder(), () => {
