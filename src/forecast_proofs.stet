@@ -105,6 +105,9 @@ proof fn answer_ignores_order(
   meaning.order_is_ignored(one, other, :missing, peak.demand)
   if question is :need(limits, most) and finding is :need(need) {
     limit = limit_on(limits, peak.date)
+
+    // A need is judged at three demands: the lowest that's looked at, the one that it leaves, and a
+    // kilowatt above that.
     meaning.limit_ignores_order(one, other, unmet(peak.demand, most), limit)
     meaning.limit_ignores_order(one, other, peak.demand - need.power, limit)
     meaning.limit_ignores_order(one, other, peak.demand - need.power + 1, limit)

@@ -126,8 +126,10 @@ pub proof fn worth_of_a_unit(others: [Supply], last: Supply, demand: Int, limit:
 
   between_full_and_out(others, last, demand)
 
-  // Each of those two bounds gives one of the claims.
+  // The upper bound gives the first claim.
   no_riskier_can_meet(others + [last], demand, others, demand, limit)
+
+  // The lower bound gives the second.
   no_riskier_can_meet(others, rest, others + [last], demand, limit)
 }
 
@@ -187,6 +189,8 @@ pub proof fn limit_ignores_order(a: [Supply], b: [Supply], demand: Int, limit: P
   order_is_ignored(a, b, :shortfall, demand)
   order_is_ignored(a, b, :certainty, 0)
   total_is_certainty(a)
+
+  // The same reason covers the other order.
   total_is_certainty(b)
 }
 

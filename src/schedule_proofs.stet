@@ -135,6 +135,8 @@ proof fn more_outages_meet_no_more(after: [Unit], before: [Unit], peak: Peak, li
   claim if meets_limit(after, peak, limit) { meets_limit(before, peak, limit) }
 
   more_outages_are_no_safer(after, before, peak.date, peak.demand)
+
+  // That counted the units that are out, which make no difference to either fleet.
   fleet.idle_units_meet_nothing(after, peak.date, peak.demand, limit)
   fleet.idle_units_meet_nothing(before, peak.date, peak.demand, limit)
 }
